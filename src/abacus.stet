@@ -16,6 +16,11 @@ pub table Direction | sign: Int {
   subtract          | -1
 }
 
+pub table Direction.opposite(self) -> Direction {
+  :add      => :subtract
+  :subtract => :add
+}
+
 pub table place_value(rod: Rod) -> Int {
   0    => 1
   1    => 10

@@ -1,5 +1,6 @@
 // Short ways to write beads and moves in tests.
-import ./abacus { Abacus, Amount, Move, Rod }
+import ./abacus { Abacus, Amount, Direction, Move, Rod }
+import ./step { Step }
 
 pub fn showing(number: Int) -> Abacus {
   var beads = Abacus {}
@@ -10,3 +11,10 @@ pub fn showing(number: Int) -> Abacus {
 pub fn plus(amount: Amount, rod: Rod = 0) -> Move { Move { rod, direction: :add, amount } }
 
 pub fn minus(amount: Amount, rod: Rod = 0) -> Move { Move { rod, direction: :subtract, amount } }
+
+// Returns the step that changes `number` by one signed digit, such as 4 or -300.
+pub fn step_of(number: Int, change: Int) -> Step {
+  rod = "{change.abs()}".size - 1
+  direction: Direction = if change > 0 { :add } else { :subtract }
+  Step.on(showing(number), rod, direction, change.abs() / 10.pow(rod)) else panic("it doesn't fit")
+}
