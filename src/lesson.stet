@@ -2,19 +2,20 @@
 import ./abacus { Direction }
 import ./step { Step, Technique }
 
-pub table Lesson     | title: Str {
-  unit_beads         | "Unit beads"
-  five_bead          | "The five bead"
-  add_with_five      | "Adding with five"
-  subtract_with_five | "Subtracting with five"
-  add_with_ten       | "Adding with ten"
-  subtract_with_ten  | "Subtracting with ten"
-  add_with_both      | "Adding with ten and five"
-  subtract_with_both | "Subtracting with ten and five"
-  carry_into_nine    | "Carrying into a nine"
-  borrow_from_zero   | "Borrowing from a zero"
-  long_sums          | "Long sums"
-  large_numbers      | "Large numbers"
+// `digits` and `terms` give the size of a lesson's easier problems. A review teaches nothing new.
+pub table Lesson     | title: Str                      | digits: Int | terms: Int | is_review: Bool {
+  unit_beads         | "Unit beads"                    | 1           | 3          | false
+  five_bead          | "The five bead"                 | 1           | 3          | false
+  add_with_five      | "Adding with five"              | 1           | 2          | false
+  subtract_with_five | "Subtracting with five"         | 1           | 2          | false
+  add_with_ten       | "Adding with ten"               | 1           | 2          | false
+  subtract_with_ten  | "Subtracting with ten"          | 2           | 2          | false
+  add_with_both      | "Adding with ten and five"      | 1           | 2          | false
+  subtract_with_both | "Subtracting with ten and five" | 2           | 2          | false
+  carry_into_nine    | "Carrying into a nine"          | 2           | 2          | false
+  borrow_from_zero   | "Borrowing from a zero"         | 3           | 2          | false
+  long_sums          | "Long sums"                     | 2           | 4          | true
+  large_numbers      | "Large numbers"                 | 5           | 2          | true
 }
 
 pub fn Lesson.number(self) -> Int { Int(self) + 1 }
@@ -31,6 +32,11 @@ pub table teaching(technique: Technique, direction: Direction) -> Lesson {
   :ten_with_five   | :subtract => :subtract_with_both
   :long_carry      | :add      => :carry_into_nine
   :long_carry      | :subtract => :borrow_from_zero
+}
+
+// Returns whether the step practices what this lesson is about.
+pub fn Lesson.drills(self, step: Step) -> Bool {
+  @is_review or teaching(step.technique(), step.direction) == self
 }
 
 pub fn Lesson.allows(self, step: Step) -> Bool {

@@ -1,0 +1,66 @@
+// Makes up problems. Nothing here is trusted to keep within a lesson, since `Problem.of` decides.
+import random { Rng }
+import ./abacus { Abacus, Direction, Rod, place_value }
+import ./lesson { Lesson }
+import ./problem { Problem, Term }
+import ./step { Step }
+
+// A harder problem has one more number, and its numbers may have one more digit.
+pub type Level = easier | harder
+
+// How much likelier a step is to be picked if it practices the lesson's own technique.
+const drill_weight = 5.0
+
+// Returns a problem that uses the lesson's own technique at least once.
+pub fn make_up(edit rng: Rng, lesson: Lesson, level: Level) -> Problem {
+  claim result.lesson == lesson and result.tasks.any(task => lesson.drills(task.step))
+
+  loop {
+    terms = propose(edit rng, lesson, level) else continue
+    problem = Problem.of(lesson, terms) else continue
+    if problem.tasks.any(task => lesson.drills(task.step)) and not is_dull(terms) { return problem }
+  }
+}
+
+fn is_dull(terms: [Term]) -> Bool { terms.sum() == 0 or terms.any(term => terms.has(-term)) }
+
+// Returns none at a dead end, such as a full rod in a lesson that has no carries.
+fn propose(edit rng: Rng, lesson: Lesson, level: Level) -> List<Term>? {
+  extra = if level is :harder { 1 } else { 0 }
+  top_rod = lesson.digits + extra - 1
+  var beads = Abacus {}, terms = List<Term>()
+  for _ in 0..lesson.terms + extra {
+    direction: Direction = if terms.is_empty() or rng.chance(0.5) { :add } else { :subtract }
+    first_rod = if terms.is_empty() or rng.chance(0.7) { top_rod } else { max(top_rod - 1, 0) }
+    var size = 0
+    for rod in reverse 0..=first_rod {
+      is_zero = rod < first_rod and rng.chance(0.1)
+      if is_zero { continue }
+      step = try pick_step(edit rng, lesson, beads, rod, direction)
+      size += step.amount * place_value(rod)
+      beads = step.after
+    }
+
+    terms.push(direction.sign * size)
+  }
+
+  terms
+}
+
+fn pick_step(
+  edit rng: Rng,
+  lesson: Lesson,
+  beads: Abacus,
+  rod: Rod,
+  direction: Direction,
+) -> Step? {
+  var steps = List<Step>()
+  for amount in 1..=9 {
+    if Step.on(beads, rod, direction, amount) is some(step) and lesson.allows(step) {
+      steps.push(step)
+    }
+  }
+
+  weights = steps.map(step => if lesson.drills(step) { drill_weight } else { 1.0 })
+  steps[try rng.weighted(weights)]
+}
