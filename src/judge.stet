@@ -1,0 +1,81 @@
+// Decides whether a move belongs to a step.
+//
+// In a step, each five bead and each group of unit beads moves at most once, straight to where it
+// has to end up. So a move is right if it puts beads in their final places, and that doesn't depend
+// on which of the other moves have been made. This is what lets the halves come in either order.
+import ./abacus { Abacus, Move, can_slide, has_five, rod_count, units }
+import ./step { Step }
+
+pub type Mistake =
+  | wrong_rod    // the step doesn't touch this rod
+  | rod_is_done  // it did, but the rod is already right
+  | no_five      // the five bead is already where it was to be slid
+  | no_units     // there aren't that many unit beads to slide
+  | five_stays
+  | units_stay
+  | units_wrong_way
+  | too_few_units
+  | too_many_units
+
+// Returns what's wrong with making this move while the step is under way, or none if it's right.
+pub fn mistake(step: Step, beads: Abacus, move: Move) -> Mistake? {
+  claim (result is none) == is_right(step, beads, move)
+
+  (digit, goal) = (beads.digits[move.rod], step.after.digits[move.rod])
+  if digit == goal {
+    return if step.before.digits[move.rod] == goal { :wrong_rod } else { :rod_is_done }
+  }
+
+  if has_five(move.amount) and not can_slide(digit, move.direction, 5) { return :no_five }
+  if not can_slide(digit, move.direction, move.amount) { return :no_units }
+  if has_five(move.amount) and has_five(digit) == has_five(goal) { return :five_stays }
+
+  (slid, wanted) = (units(move.amount), move.direction.sign * (units(goal) - units(digit)))
+  if slid == 0 or slid == wanted { return none }
+  if wanted == 0 { return :units_stay }
+  if wanted < 0 { return :units_wrong_way }
+  if slid < wanted { :too_few_units } else { :too_many_units }
+}
+
+// The move can be made, and the beads that it slides are then where the step has to leave them.
+pub spec fn is_right(step: Step, beads: Abacus, move: Move) -> Bool {
+  moved = beads.after(move) else return false
+  (from, to, goal) = (beads.digits[move.rod], moved.digits[move.rod], step.after.digits[move.rod])
+  (to / 5 == from / 5 or to / 5 == goal / 5) and (to % 5 == from % 5 or to % 5 == goal % 5)
+}
+
+// Both moves pass in this order, and they finish the step.
+spec fn finishes(step: Step, first: Move, second: Move) -> Bool {
+  halfway = step.before.after(first) else return false
+  is_right(step, step.before, first)
+    and is_right(step, halfway, second)
+    and halfway.after(second) == step.after
+}
+
+pub proof fn five_complement_passes_in_either_order(step: Step, five: Move, complement: Move) {
+  require step.technique() is :five_complement
+  require five.rod == step.rod and five.direction == step.direction and five.amount == 5
+  require complement.rod == step.rod and complement.direction != step.direction
+  require complement.amount == 5 - step.amount
+
+  claim finishes(step, five, complement) and finishes(step, complement, five)
+}
+
+pub proof fn ten_complement_passes_in_either_order(step: Step, ten: Move, complement: Move) {
+  require step.technique() is :ten_complement
+  require ten.rod == step.rod + 1 and ten.direction == step.direction and ten.amount == 1
+  require complement.rod == step.rod and complement.direction != step.direction
+  require complement.amount == 10 - step.amount
+
+  claim finishes(step, ten, complement) and finishes(step, complement, ten)
+}
+
+// In any step, however long, a right move is still right after a move of other beads.
+pub proof fn order_never_matters(step: Step, beads: Abacus, first: Move, second: Move) {
+  require is_right(step, beads, first) and is_right(step, beads, second)
+  require first.rod != second.rod
+    or (first.amount == 5 and second.amount < 5)
+    or (first.amount < 5 and second.amount == 5)
+
+  claim beads.after(first) is some(halfway) and is_right(step, halfway, second)
+}
