@@ -16,6 +16,10 @@ pub table Direction | sign: Int {
   subtract          | -1
 }
 
+pub fn Direction.of(change: Int) -> Direction {
+  if change < 0 { :subtract } else { :add }
+}
+
 pub table Direction.opposite(self) -> Direction {
   :add      => :subtract
   :subtract => :add

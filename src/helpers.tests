@@ -1,5 +1,7 @@
 // Short ways to write beads and moves in tests.
 import ./abacus { Abacus, Amount, Direction, Move, Rod }
+import ./attempt { Attempt }
+import ./problem { Problem, Term }
 import ./step { Step }
 
 pub fn showing(number: Int) -> Abacus {
@@ -15,6 +17,10 @@ pub fn minus(amount: Amount, rod: Rod = 0) -> Move { Move { rod, direction: :sub
 // Returns the step that changes `number` by one signed digit, such as 4 or -300.
 pub fn step_of(number: Int, change: Int) -> Step {
   rod = "{change.abs()}".size - 1
-  direction: Direction = if change > 0 { :add } else { :subtract }
+  direction = Direction.of(change)
   Step.on(showing(number), rod, direction, change.abs() / 10.pow(rod)) else panic("it doesn't fit")
+}
+
+pub fn attempt_at(terms: [Term]) -> Attempt {
+  Attempt.new(Problem.of(:long_sums, terms) else panic("it isn't a problem"))
 }

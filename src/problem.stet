@@ -38,7 +38,7 @@ pub fn Problem.of(lesson: Lesson, terms: [Term]) -> Problem? {
     invariant leads_to(tasks, beads) and beads.value() == terms[..position].sum()
     invariant every task in tasks { lesson.holds_no_surprise(task.step) }
 
-    direction: Direction = if term < 0 { :subtract } else { :add }
+    direction = Direction.of(term)
     var left = term.abs()
     for rod in reverse 0..rod_count {
       invariant leads_to(tasks, beads)

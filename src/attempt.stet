@@ -1,0 +1,98 @@
+// A pupil's work on one problem. The beads change only by moves that the judge has passed.
+import ./abacus { Abacus, Direction, Move, Rod, can_slide, rod_count }
+import ./judge { Mistake, is_right }
+import ./problem { Problem, Task }
+import ./step { Step }
+
+pub type Attempt {
+  pub readonly problem: Problem,
+  pub readonly tasks_done: Size = 0,
+  pub readonly beads: Abacus = Abacus {},
+}
+  claim @tasks_done <= @problem.tasks.size
+  claim if @tasks_done == @problem.tasks.size { @beads.value() == @problem.terms.sum() }
+  claim if @tasks_done < @problem.tasks.size {
+    is_under_way(@problem.tasks[@tasks_done].step, @beads)
+  }
+
+// The step isn't finished, and every bead is either where it began or where it has to end up.
+spec fn is_under_way(step: Step, beads: Abacus) -> Bool {
+  beads != step.after and every rod in 0..rod_count {
+    (from, now, goal) = (step.before.digits[rod], beads.digits[rod], step.after.digits[rod])
+    (now / 5 == from / 5 or now / 5 == goal / 5) and (now % 5 == from % 5 or now % 5 == goal % 5)
+  }
+}
+
+pub type Verdict = step_goes_on | step_done | solved | wrong(Mistake)
+
+pub fn Attempt.new(take problem: Problem) -> Attempt { Attempt { problem } }
+
+// Returns the step that the pupil is on, or none once the problem is solved.
+pub fn Attempt.task(self) -> Task? { @problem.tasks.get(@tasks_done) }
+
+pub fn Attempt.is_solved(self) -> Bool { @tasks_done == @problem.tasks.size }
+
+pub fn Attempt.play(edit self, move: Move) -> Verdict {
+  require not @is_solved()
+
+  claim (result is not :wrong(_))
+    == is_right(@problem.tasks[old @tasks_done].step, old @beads, move)
+  claim if result is :wrong(_) { self == old self } else { (old @beads).after(move) == @beads }
+  claim (result is :solved) == @is_solved()
+  claim @problem == old @problem
+  claim never panics
+
+  // A step is judged on the beads that really stand on the rods when it begins.
+  claim if result is :step_done { @task()?.step.before == @beads }
+
+  step = @problem.tasks[@tasks_done].step
+  if judge.mistake(step, @beads, move) is some(mistake) { return :wrong(mistake) }
+
+  @beads = @beads.after(move) else panic("the judge passed an impossible move")
+  if @beads != step.after { return :step_goes_on }
+
+  @tasks_done += 1
+  if @is_solved() { :solved } else { :step_done }
+}
+
+// Returns the next move to show the pupil.
+pub fn Attempt.hint(self) -> Move? {
+  claim (result is none) == @is_solved()
+  claim if result is some(move) { is_right(@problem.tasks[@tasks_done].step, @beads, move) }
+  claim never panics
+
+  step = (try @task()).step
+  move_on(next_rod(step, @beads), step, @beads)
+}
+
+// A rod that's half done comes first. After that, hints follow the traditional order, in which a
+// carry comes after its complement and a borrow comes before it.
+fn next_rod(step: Step, beads: Abacus) -> Rod {
+  require beads != step.after
+  claim beads.digits[result] != step.after.digits[result]
+
+  var chosen: Rod? = none
+  for rod in 0..rod_count {
+    digit = beads.digits[rod]
+    if digit == step.after.digits[rod] { continue }
+    if digit != step.before.digits[rod] { return rod }
+    if chosen is none or step.direction is :subtract { chosen = rod }
+  }
+
+  chosen else panic("the step is already done")
+}
+
+// Returns the whole change to the rod if one stroke can make it. Otherwise it takes a complement
+// of five, and this is the half that adds.
+fn move_on(rod: Rod, step: Step, beads: Abacus) -> Move {
+  require beads.digits[rod] != step.after.digits[rod]
+
+  digit = beads.digits[rod]
+  change = step.after.digits[rod] - digit
+  direction = Direction.of(change)
+  if can_slide(digit, direction, change.abs()) {
+    return Move { rod, direction, amount: change.abs() }
+  }
+
+  Move { rod, direction: :add, amount: if direction is :add { 5 } else { 5 + change } }
+}
