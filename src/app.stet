@@ -12,6 +12,9 @@ pub type App {
   pub readonly attempt: Attempt,
   pub readonly selected: Rod = 0,
   pub readonly remark: Remark = :new_problem,
+  pub readonly wrong_moves: Size = 0,
+  // A wrong move that's shown for a moment before it's taken back. The attempt never includes it.
+  pub readonly slip: Move? = none,
 }
 
 pub fn App.new(seed: Int) -> App {
@@ -28,8 +31,16 @@ pub fn App.select(edit self, rod: Int) {
 pub fn App.slide(edit self, direction: Direction, amount: Amount) {
   if @attempt.is_solved() { return }
   move = Move { rod: @selected, direction, amount }
-  @remark = :judged(move, @attempt.play(move))
+  verdict = @attempt.play(move)
+  @remark = :judged(move, verdict)
+  @slip = none
+  if verdict is :wrong(_) {
+    @wrong_moves += 1
+    @slip = move
+  }
 }
+
+pub fn App.take_back(edit self) { @slip = none }
 
 // Moves on once the problem is solved.
 pub fn App.go_on(edit self) {

@@ -1,6 +1,6 @@
 // The trainer's words.
-import ./abacus { Rod }
-import ./attempt { Attempt, Verdict }
+import ./abacus { Abacus, Amount, Direction, Move, Rod, can_slide, rod_count, units }
+import ./judge { Mistake }
 import ./step { Step }
 
 table rod_name(rod: Rod) -> Str {
@@ -19,11 +19,81 @@ pub fn instruction(step: Step) -> Text {
   "{verb} {step.amount} on the {rod_name(step.rod)} rod."
 }
 
-pub fn on_verdict(attempt: Attempt, verdict: Verdict) -> Text {
-  match verdict {
-    :step_goes_on => "Good. Now the rest of it."
-    :step_done => "Good."
-    :solved => "That's it: {attempt.beads.value()}."
-    :wrong(_) => "Not that one. I've put it back."
+// Says which technique the step calls for, and why.
+pub fn reason(step: Step) -> Text {
+  (digit, is_adding) = (step.before.digits[step.rod], step.direction is :add)
+  sum = "{digit} {if is_adding { "+" } else { "−" }} {step.amount}"
+  match step.technique() {
+    :unit_beads | :five_bead => "{sum} is a direct move: {stroke(step.direction, step.amount)}."
+    :five_complement => {
+      (five, rest) = (stroke(step.direction, 5), stroke(step.direction.opposite(), 5 - step.amount))
+      "{sum} is short of unit beads, so use five: {five}, and {rest}."
+    }
+    :ten_complement | :ten_with_five | :long_carry => {
+      limit = if is_adding { "passes 9" } else { "is below 0" }
+      "{sum} {limit}, so use ten: {change_on(step, step.rod)}{carry(step)}."
+    }
+  }
+}
+
+// The half of a complement of ten that's done on the rods to the left.
+fn carry(step: Step) -> Text {
+  var last = step.rod
+  for rod in step.rod..rod_count {
+    if step.before.digits[rod] != step.after.digits[rod] { last = rod }
+  }
+
+  ending = "{change_on(step, last)} on the {rod_name(last)} rod"
+  if last == step.rod + 1 { return ", and {ending}" }
+  match step.direction {
+    :add => ". The carry runs into a 9: clear each 9 on the way, and {ending}"
+    :subtract => ". The borrow runs into a 0: make each 0 on the way a 9, and {ending}"
+  }
+}
+
+// One rod's part in the step, with its complement of five if it needs one.
+fn change_on(step: Step, rod: Rod) -> Text {
+  digit = step.before.digits[rod]
+  change = step.after.digits[rod] - digit
+  (direction, amount) = (Direction.of(change), change.abs())
+  (verb, halves) = match direction {
+    :add => ("add", "+5 −{5 - amount}")
+    :subtract => ("take away", "+{5 - amount} −5")
+  }
+
+  if can_slide(digit, direction, amount) { "{verb} {amount}" } else { "{verb} {amount} ({halves})" }
+}
+
+// What the fingers do.
+fn stroke(direction: Direction, amount: Amount) -> Text {
+  beads = unit_beads(units(amount))
+  (for_five, for_units) = match direction {
+    :add => ("bring down the five", "push up {beads}")
+    :subtract => ("lift the five", "pull down {beads}")
+  }
+
+  if amount < 5 { for_units } else if amount == 5 { for_five } else { "{for_five} and {for_units}" }
+}
+
+fn unit_beads(count: Int) -> Text { count.with_noun("unit bead", "unit beads") }
+
+// Says what was wrong with a move that was made on these beads.
+pub fn correction(step: Step, beads: Abacus, move: Move, mistake: Mistake) -> Text {
+  (name, is_adding) = (rod_name(move.rod), move.direction is :add)
+  match mistake {
+    :wrong_rod if move.rod < step.rod => "Not the {name} rod now: work from left to right."
+    :wrong_rod => "The {name} rod doesn't change in this step."
+    :rod_is_done => "The {name} rod is already right. The rest is on another rod."
+    :no_five => "The five bead is already {if is_adding { "down" } else { "up" }}."
+    :no_units => {
+      at_bar = units(beads.digits[move.rod])
+      (free, verb) = if is_adding { (4 - at_bar, "push up") } else { (at_bar, "pull down") }
+      "This rod has {if free == 0 { "no unit beads" } else { "only {unit_beads(free)}" }} to {verb}."
+    }
+    :five_stays => "The five bead should stay where it is."
+    :units_stay => "The unit beads should stay where they are."
+    :units_wrong_way => "The unit beads go {if is_adding { "down" } else { "up" }} here."
+    :too_few_units => "Too few unit beads. Slide them all in one stroke."
+    :too_many_units => "Too many unit beads."
   }
 }

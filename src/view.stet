@@ -6,10 +6,14 @@ import ./app { App }
 import ./attempt { Attempt }
 import ./coach
 import ./keys
-import ./picture { Scene }
+import ./picture { Highlight, Scene }
 
 const muted = Style { dim: true }
 const strong = Style { bold: true }
+const praise = Style { color: :green, bold: true }
+
+// How long a wrong move stays on the rods.
+const slip_time = 900ms
 
 // This runs again after every key or timer, so the state changes only inside a handler.
 pub fn show(edit app: App) {
@@ -25,6 +29,9 @@ pub fn show(edit app: App) {
   key_guide()
 
   ui.intercept_keys(event => event is :key(key, :plain) and press(edit app, key))
+
+  // The timer is named after the count, so that each wrong move gets its full time.
+  if app.slip is not none and ui.after("slip {app.wrong_moves}", slip_time) { app.take_back() }
 }
 
 // Returns whether the key means anything.
@@ -62,7 +69,15 @@ fn heading(app: App) {
   ui.label(" Lesson {lesson.number()}: {lesson.title}", style: strong)
 }
 
-fn scene(app: App) -> Scene { Scene { beads: app.attempt.beads, selected: app.selected } }
+fn scene(app: App) -> Scene {
+  (beads, selected) = (app.attempt.beads, app.selected)
+  if app.slip is some(move) and beads.after(move) is some(slipped) {
+    highlight = Highlight { rod: move.rod, other: beads.digits[move.rod], tone: :wrong }
+    return Scene { beads: slipped, selected, highlight }
+  }
+
+  Scene { beads, selected }
+}
 
 // The numbers are set out as on paper, with the digit that's being worked picked out.
 fn column_of_numbers(attempt: Attempt) {
@@ -86,22 +101,27 @@ fn column_of_numbers(attempt: Attempt) {
 
   ui.label("  {"─".repeat(width + 1)}", style: muted)
   answer = if attempt.is_solved() { "{attempt.beads.value()}" } else { "" }
-  ui.label("  {answer.pad_start(width + 1)}", style: Style { color: :green, bold: true })
+  ui.label("  {answer.pad_start(width + 1)}", style: praise)
 }
 
 fn trainer(app: App) {
-  ui.column(gap: 1, () => {
-    if app.attempt.task() is some(task) { ui.text(coach.instruction(task.step), style: strong) }
-    match app.remark {
-      :new_problem => {}
-      :judged(_, verdict) => {
-        style = Style { color: if verdict is :wrong(_) { :red } else { :green } }
-        ui.text(coach.on_verdict(app.attempt, verdict), style: style)
-      }
-    }
+  task = app.attempt.task() else {
+    ui.text("That's it: {app.attempt.beads.value()}.", style: praise)
+    return ui.text("Press Enter to go on.")
+  }
 
-    if app.attempt.is_solved() { ui.text("Press Enter for the next problem.") }
-  })
+  ui.text(coach.instruction(task.step), style: strong)
+  ui.label("")
+  match app.remark {
+    :new_problem => {}
+    :judged(_, :step_goes_on) => ui.text("Good. Now the rest of it.", style: praise)
+    :judged(_, :step_done | :solved) => ui.text("Good.", style: praise)
+    :judged(move, :wrong(mistake)) => {
+      correction = coach.correction(task.step, app.attempt.beads, move, mistake)
+      ui.text(correction, style: Style { color: :red, bold: true })
+      ui.text(coach.reason(task.step))
+    }
+  }
 }
 
 fn key_guide() {

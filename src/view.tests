@@ -41,10 +41,22 @@ test "arrows and letters pick a rod, and the arrows stop at each end" {
   expect pupil.types("N").contains("[n]")
 }
 
-test "a wrong move leaves the beads as they were" {
+test "a wrong move is explained, shown for a moment and taken back" {
   var pupil = Pupil()
-  _ = pupil.types("5")
-  expect pupil.app.attempt.beads.value() == 0
+  screen = pupil.types("5")
+  expect screen.contains("The five bead should stay") and screen.contains("is a direct move")
+  expect scene(pupil.app).beads.value() == 5 and pupil.app.attempt.beads.value() == 0
+
+  pupil.session.advance(slip_time)
+  expect pupil.types("").contains("The five bead should stay")
+  expect scene(pupil.app).beads.value() == 0
+}
+
+test "a quick pupil needn't wait for a wrong move to be taken back" {
+  var pupil = Pupil()
+  first = pupil.app.attempt.problem.terms[0]
+  expect pupil.types("5{first}").contains("Good.")
+  expect scene(pupil.app).beads.value() == first
 }
 
 test "Enter sets another problem, but only once this one is solved" {
