@@ -5,7 +5,7 @@ import ./attempt { Attempt, Verdict }
 import ./setter
 
 // What the trainer last had to say.
-pub type Remark = new_problem | judged(Move, Verdict)
+pub type Remark = new_problem | judged(Move, Verdict) | hint(Move)
 
 pub type App {
   rng: Rng,
@@ -38,6 +38,12 @@ pub fn App.slide(edit self, direction: Direction, amount: Amount) {
     @wrong_moves += 1
     @slip = move
   }
+}
+
+pub fn App.ask_for_hint(edit self) {
+  move = @attempt.hint() else return
+  @remark = :hint(move)
+  @slip = none
 }
 
 pub fn App.take_back(edit self) { @slip = none }

@@ -1,6 +1,7 @@
 // The trainer's words.
 import ./abacus { Abacus, Amount, Direction, Move, Rod, can_slide, rod_count, units }
 import ./judge { Mistake }
+import ./keys
 import ./step { Step }
 
 table rod_name(rod: Rod) -> Str {
@@ -76,6 +77,13 @@ fn stroke(direction: Direction, amount: Amount) -> Text {
 }
 
 fn unit_beads(count: Int) -> Text { count.with_noun("unit bead", "unit beads") }
+
+// Says how to make the move, starting from the rod that's selected.
+pub fn hint(move: Move, selected: Rod) -> Text {
+  pick = if move.rod == selected { "" } else { "{keys.for_rods[move.rod]}, then " }
+  action = stroke(move.direction, move.amount)
+  "On the {rod_name(move.rod)} rod, {action}. Press {pick}{keys.for_stroke(move)}."
+}
 
 // Says what was wrong with a move that was made on these beads.
 pub fn correction(step: Step, beads: Abacus, move: Move, mistake: Mistake) -> Text {

@@ -43,3 +43,8 @@ test "a rod that's done is left alone" {
   expect correction(step_of(8, 3), showing(1), plus(1), :rod_is_done)
     == "The ones rod is already right. The rest is on another rod."
 }
+
+test hint {
+  plus(5), 0     => "On the ones rod, bring down the five. Press 5."
+  minus(7, 1), 0 => "On the tens rod, lift the five and pull down 2 unit beads. Press n, then u."
+}

@@ -40,6 +40,7 @@ fn press(edit app: App, key: Key) -> Bool {
     :left => app.select(app.selected + 1)
     :right => app.select(app.selected - 1)
     :enter | :char(' ') => app.go_on()
+    :char('h' | 'H' | '?') => app.ask_for_hint()
     :escape => ui.quit()
     :char(letter) => return press_letter(edit app, letter.lower_ascii())
     else => return false
@@ -74,6 +75,11 @@ fn scene(app: App) -> Scene {
   if app.slip is some(move) and beads.after(move) is some(slipped) {
     highlight = Highlight { rod: move.rod, other: beads.digits[move.rod], tone: :wrong }
     return Scene { beads: slipped, selected, highlight }
+  }
+
+  if app.remark is :hint(move) and beads.after(move) is some(moved) {
+    highlight = Highlight { rod: move.rod, other: moved.digits[move.rod], tone: :hinted }
+    return Scene { beads, selected, highlight }
   }
 
   Scene { beads, selected }
@@ -121,6 +127,10 @@ fn trainer(app: App) {
       ui.text(correction, style: Style { color: :red, bold: true })
       ui.text(coach.reason(task.step))
     }
+    :hint(move) => {
+      ui.text(coach.hint(move, app.selected), style: praise)
+      ui.text(coach.reason(task.step))
+    }
   }
 }
 
@@ -138,6 +148,8 @@ fn key_guide() {
     runs: [
       Run { text: " q w e r t y u i o", style: strong },
       Run { text: "  take the same away          ", style: muted },
+      Run { text: "h", style: strong },
+      Run { text: " hint   ", style: muted },
       Run { text: "Esc", style: strong },
       Run { text: " quit", style: muted },
     ],

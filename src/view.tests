@@ -17,7 +17,7 @@ fn Pupil.types(edit self, typed: Str) -> Text {
 }
 
 fn Pupil.makes(edit self, move: Move) -> Text {
-  @types("{keys.for_rods[move.rod]}{keys.for_amounts(move.direction)[move.amount - 1]}")
+  @types("{keys.for_rods[move.rod]}{keys.for_stroke(move)}")
 }
 
 fn Pupil.solves(edit self) -> Text {
@@ -70,4 +70,16 @@ test "Enter sets another problem, but only once this one is solved" {
   expect pupil.app.attempt.beads.value() == first.terms.sum()
   _ = pupil.types("\r")
   expect pupil.app.attempt.beads.value() == 0 and not pupil.app.attempt.is_solved()
+}
+
+test "a hint names the keys and lights the beads, but moves nothing" {
+  var pupil = Pupil()
+  first = pupil.app.attempt.problem.terms[0]
+  _ = pupil.types("n")
+  expect pupil.types("h").contains("On the ones rod, push up {first}")
+  expect scene(pupil.app).highlight == Highlight { rod: 0, other: first, tone: :hinted }
+  expect pupil.app.attempt.beads.value() == 0 and pupil.app.selected == 1
+
+  _ = pupil.types("m{first}")
+  expect scene(pupil.app).highlight is none
 }
