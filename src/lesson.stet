@@ -20,6 +20,8 @@ pub table Lesson     | title: Str                      | digits: Int | terms: In
 
 pub fn Lesson.number(self) -> Int { Int(self) + 1 }
 
+pub fn Lesson.next(self) -> Lesson? { Lesson.all.get(Int(self) + 1) }
+
 // Returns the lesson that introduces a technique.
 pub table teaching(technique: Technique, direction: Direction) -> Lesson {
   :unit_beads      | _         => :unit_beads

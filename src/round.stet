@@ -1,0 +1,95 @@
+// One run through a lesson: its worked example, two easier problems and three harder ones.
+import random { Rng }
+import ./abacus { Move }
+import ./attempt { Attempt, Verdict }
+import ./lesson { Lesson }
+import ./problem { Problem, Term }
+import ./setter { Level }
+
+pub const problem_count = 6
+const first_harder = 3
+
+// How many problems have to be solved with no wrong move and no hint.
+pub const pass_mark = 4
+
+data Solved { terms: List<Term>, is_clean: Bool }
+
+pub type Round {
+  pub readonly attempt: Attempt,
+  earlier: List<Solved> = [],
+  needed_help: Bool = false,
+}
+
+// A lesson's first problem, which its introduction talks the pupil through.
+table example_terms(lesson: Lesson) -> List<Term> {
+  :unit_beads         => [1, 3, -2]
+  :five_bead          => [2, 5, -6]
+  :add_with_five      => [3, 4]
+  :subtract_with_five => [6, -3]
+  :add_with_ten       => [8, 3]
+  :subtract_with_ten  => [11, -3]
+  :add_with_both      => [6, 7]
+  :subtract_with_both => [13, -7]
+  :carry_into_nine    => [99, 1]
+  :borrow_from_zero   => [100, -1]
+  :long_sums          => [47, 38, -29, 56]
+  :large_numbers      => [52_718, 47_395]
+}
+
+pub fn Round.new(lesson: Lesson) -> Round {
+  claim result.lesson() == lesson
+
+  example =
+    Problem.of(lesson, example_terms(lesson)) else panic("the example doesn't suit its lesson")
+  Round { attempt: Attempt.new(example) }
+}
+
+pub fn Round.lesson(self) -> Lesson { @attempt.problem.lesson }
+
+pub fn Round.is_on_example(self) -> Bool { @earlier.is_empty() }
+
+// Says of each problem that's been solved whether it was solved without help.
+pub fn Round.marks(self) -> List<Bool> {
+  var marks = @earlier.map(solved => solved.is_clean)
+  if @attempt.is_solved() { marks.push(not @needed_help) }
+  marks
+}
+
+pub fn Round.clean_count(self) -> Int { @marks().count(is_clean => is_clean) }
+
+pub fn Round.is_over(self) -> Bool { @marks().size == problem_count }
+
+pub fn Round.is_passed(self) -> Bool { @is_over() and @clean_count() >= pass_mark }
+
+// Returns the lesson to take once this round is over.
+pub fn Round.next_lesson(self) -> Lesson {
+  if @is_passed() and @lesson().next() is some(next) { next } else { @lesson() }
+}
+
+pub fn Round.play(edit self, move: Move) -> Verdict {
+  verdict = @attempt.play(move)
+  if verdict is :wrong(_) { @needed_help = true }
+  verdict
+}
+
+pub fn Round.take_hint(edit self) -> Move? {
+  move = try @attempt.hint()
+  @needed_help = true
+  move
+}
+
+pub fn Round.set_next_problem(edit self, edit rng: Rng) {
+  require @attempt.is_solved() and not @is_over()
+  claim @lesson() == (old self).lesson()
+
+  @earlier.push(Solved { terms: @attempt.problem.terms, is_clean: not @needed_help })
+  @needed_help = false
+  level: Level = if @earlier.size < first_harder { :easier } else { :harder }
+  loop {
+    next = setter.make_up(edit rng, @lesson(), level)
+    if @earlier.all(solved => solved.terms != next.terms) {
+      @attempt = Attempt.new(next)
+      return
+    }
+  }
+}

@@ -1,0 +1,45 @@
+import ./helpers { plus }
+
+fn Round.solve(edit self) {
+  while @attempt.hint() is some(move) { _ = @play(move) }
+}
+
+// Plays a whole round, and takes a hint in as many problems as `hints` says.
+fn played(chosen: Lesson, hints: Int, seed: Int = 1) -> Round {
+  var rng = random.new(seed), current = Round.new(chosen)
+  for position in 0..problem_count {
+    expect not current.is_over() and not current.is_passed()
+    if position > 0 { current.set_next_problem(edit rng) }
+    if position < hints { _ = current.take_hint() }
+    current.solve()
+  }
+
+  current
+}
+
+test "each lesson opens with an example of its own technique" {
+  chosen = each(Lesson.all)
+  expect Round.new(chosen).attempt.problem.tasks.any(task => chosen.drills(task.step))
+}
+
+test "four problems without help lead to the next lesson, and three don't" {
+  expect played(:add_with_five, hints: 2).next_lesson() == :subtract_with_five
+  expect played(:add_with_five, hints: 3).next_lesson() == :add_with_five
+  expect played(:large_numbers, hints: 0).next_lesson() == :large_numbers
+}
+
+test "a wrong move counts as help, but a hint after the answer doesn't" {
+  var rng = random.new(1), current = Round.new(:unit_beads)
+  _ = current.play(plus(5))
+  current.solve()
+  current.set_next_problem(edit rng)
+  current.solve()
+  _ = current.take_hint()
+  expect current.marks() == [false, true]
+}
+
+test "no problem comes twice in a round" (chosen: Lesson, seed: Int) {
+  done = played(chosen, 0, seed)
+  columns = done.earlier.map(solved => solved.terms) + [done.attempt.problem.terms]
+  expect done.is_passed() and Set.of(columns).size == problem_count
+}
