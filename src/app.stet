@@ -1,15 +1,16 @@
 // The state of a sitting, and what the pupil can do to it. It knows nothing about the screen.
 import random { Rng }
 import ./abacus { Amount, Direction, Move, Rod }
-import ./attempt { Attempt, Verdict }
-import ./setter
+import ./attempt { Verdict }
+import ./lesson { Lesson }
+import ./round { Round }
 
 // What the trainer last had to say.
 pub type Remark = new_problem | judged(Move, Verdict) | hint(Move)
 
 pub type App {
   rng: Rng,
-  pub readonly attempt: Attempt,
+  pub readonly round: Round,
   pub readonly selected: Rod = 0,
   pub readonly remark: Remark = :new_problem,
   pub readonly wrong_moves: Size = 0,
@@ -17,10 +18,13 @@ pub type App {
   pub readonly slip: Move? = none,
 }
 
-pub fn App.new(seed: Int) -> App {
-  var rng = random.new(seed)
-  first = setter.make_up(edit rng, :unit_beads, :easier)
-  App { rng, attempt: Attempt.new(first) }
+pub fn App.new(seed: Int) -> App { App { rng: random.new(seed), round: Round.new(:unit_beads) } }
+
+pub fn App.begin(edit self, lesson: Lesson) {
+  @round = Round.new(lesson)
+  @selected = 0
+  @remark = :new_problem
+  @slip = none
 }
 
 // Does nothing if there's no such rod, as at either end of the abacus.
@@ -29,9 +33,9 @@ pub fn App.select(edit self, rod: Int) {
 }
 
 pub fn App.slide(edit self, direction: Direction, amount: Amount) {
-  if @attempt.is_solved() { return }
+  if @round.attempt.is_solved() { return }
   move = Move { rod: @selected, direction, amount }
-  verdict = @attempt.play(move)
+  verdict = @round.play(move)
   @remark = :judged(move, verdict)
   @slip = none
   if verdict is :wrong(_) {
@@ -41,7 +45,7 @@ pub fn App.slide(edit self, direction: Direction, amount: Amount) {
 }
 
 pub fn App.ask_for_hint(edit self) {
-  move = @attempt.hint() else return
+  move = @round.take_hint() else return
   @remark = :hint(move)
   @slip = none
 }
@@ -50,7 +54,8 @@ pub fn App.take_back(edit self) { @slip = none }
 
 // Moves on once the problem is solved.
 pub fn App.go_on(edit self) {
-  if not @attempt.is_solved() { return }
-  @attempt = Attempt.new(setter.make_up(edit @rng, @attempt.problem.lesson, :easier))
+  if not @round.attempt.is_solved() { return }
+  if @round.is_over() { return @begin(@round.next_lesson()) }
+  @round.set_next_problem(edit @rng)
   @remark = :new_problem
 }

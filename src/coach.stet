@@ -2,7 +2,39 @@
 import ./abacus { Abacus, Amount, Direction, Move, Rod, can_slide, rod_count, units }
 import ./judge { Mistake }
 import ./keys
+import ./lesson { Lesson }
+import ./round { Round }
 import ./step { Step }
+
+pub table introduction(lesson: Lesson) -> Str {
+  :unit_beads         => "A bead counts when it's slid to the bar. Each one below the bar is worth 1. Press 1 to 4 to push that many up, and q w e r to pull them down."
+  :five_bead          => "The bead above the bar is worth 5. Press 5 to bring it down, and t to lift it. For 6 to 9, move it together with unit beads."
+  :add_with_five      => "When the unit beads run out, add 5 and take away what was too much. 4 is 5 − 1, so for 3 + 4 bring down the five and take away 1, in either order. The pairs are 1 and 4, and 2 and 3."
+  :subtract_with_five => "With too few unit beads at the bar, take away 5 and give back what was too much. For 6 − 3, add 2 and lift the five, in either order."
+  :add_with_ten       => "When a rod would pass 9, add 10 on the rod to its left, and take away what was too much. 3 is 10 − 7, so for 8 + 3 take away 7 and add 1 on the tens rod, in either order."
+  :subtract_with_ten  => "When a rod holds too little, take 10 from the rod to its left, and give back what was too much. For 11 − 3, take away 1 on the tens rod and add 7 on the ones, in either order."
+  :add_with_both      => "Either half of a carry may need the five. 6 + 7 is − 3 + 10, and to take 3 from 6 you add 2 and lift the five."
+  :subtract_with_both => "Either half of a borrow may need the five. 13 − 7 is − 10 + 3, and to add 3 to 3 you bring down the five and take away 2."
+  :carry_into_nine    => "A rod that shows 9 has no room for a carry, so clear it and pass the carry on. For 99 + 1, clear both nines and add 1 on the hundreds rod."
+  :borrow_from_zero   => "A rod that shows 0 has nothing to lend, so borrow further left and make it a 9. For 100 − 1, take away 1 on the hundreds rod and add 9 on each of the other two."
+  :long_sums          => "Now any technique may come up. Work each number from left to right, and let the beads tell you which one to use."
+  :large_numbers      => "Every rod works the same way. The dots on the bar mark the ones, the thousands and the millions."
+}
+
+// Sums up a round that's over, and says what comes next.
+pub fn summary(finished: Round) -> Text {
+  score = "You solved {finished.clean_count()} of {round.problem_count} without help."
+  next = finished.next_lesson()
+  advice = if not finished.is_passed() {
+    "It takes {round.pass_mark} to pass, so let's go through it once more."
+  } else if next == finished.lesson() {
+    "That was the last lesson. Well done! Stay on for more practice."
+  } else {
+    "Lesson passed! Next: {next.title}."
+  }
+
+  "{score} {advice}"
+}
 
 table rod_name(rod: Rod) -> Str {
   0    => "ones"

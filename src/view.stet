@@ -7,6 +7,7 @@ import ./attempt { Attempt }
 import ./coach
 import ./keys
 import ./picture { Highlight, Scene }
+import ./round { Round }
 
 const muted = Style { dim: true }
 const strong = Style { bold: true }
@@ -17,11 +18,11 @@ const slip_time = 900ms
 
 // This runs again after every key or timer, so the state changes only inside a handler.
 pub fn show(edit app: App) {
-  heading(app)
+  heading(app.round)
   ui.with_size((columns, _) => ui.row(height: :fill, gap: 1, () => {
     ui.canvas((edit frame) => picture.draw(edit frame, scene(app), keys.for_rods))
     ui.column(width: :fixed(max(28, columns / 4)), () => {
-      column_of_numbers(app.attempt)
+      column_of_numbers(app.round.attempt)
       trainer(app)
     })
   }))
@@ -65,13 +66,24 @@ fn press_letter(edit app: App, letter: Char) -> Bool {
   false
 }
 
-fn heading(app: App) {
-  lesson = app.attempt.problem.lesson
-  ui.label(" Lesson {lesson.number()}: {lesson.title}", style: strong)
+// There's a mark for each problem: full if it was solved without help, and hollow if with it.
+fn heading(current: Round) {
+  marks = current.marks().map(is_clean => if is_clean { " ●" } else { " ○" })
+  ui.styled_text(
+    [
+      Run {
+        text: " Lesson {current.lesson().number()}: {current.lesson().title}  ",
+        style: strong,
+      },
+      Run { text: marks.join(""), style: praise },
+      Run { text: " ·".repeat(round.problem_count - marks.size), style: muted },
+    ],
+    wraps: false,
+  )
 }
 
 fn scene(app: App) -> Scene {
-  (beads, selected) = (app.attempt.beads, app.selected)
+  (beads, selected) = (app.round.attempt.beads, app.selected)
   if app.slip is some(move) and beads.after(move) is some(slipped) {
     highlight = Highlight { rod: move.rod, other: beads.digits[move.rod], tone: :wrong }
     return Scene { beads: slipped, selected, highlight }
@@ -111,19 +123,23 @@ fn column_of_numbers(attempt: Attempt) {
 }
 
 fn trainer(app: App) {
-  task = app.attempt.task() else {
-    ui.text("That's it: {app.attempt.beads.value()}.", style: praise)
-    return ui.text("Press Enter to go on.")
+  task = app.round.attempt.task() else {
+    ui.text("That's it: {app.round.attempt.beads.value()}.", style: praise)
+    if app.round.is_over() { ui.text("\n{coach.summary(app.round)}") }
+    return ui.text("\nPress Enter to go on.", style: strong)
   }
 
   ui.text(coach.instruction(task.step), style: strong)
   ui.label("")
   match app.remark {
-    :new_problem => {}
-    :judged(_, :step_goes_on) => ui.text("Good. Now the rest of it.", style: praise)
-    :judged(_, :step_done | :solved) => ui.text("Good.", style: praise)
+    :new_problem => introduction(app.round)
+    :judged(_, :step_goes_on | :step_done | :solved) => {
+      is_halfway = app.remark is :judged(_, :step_goes_on)
+      ui.text(if is_halfway { "Good. Now the rest of it." } else { "Good." }, style: praise)
+      introduction(app.round)
+    }
     :judged(move, :wrong(mistake)) => {
-      correction = coach.correction(task.step, app.attempt.beads, move, mistake)
+      correction = coach.correction(task.step, app.round.attempt.beads, move, mistake)
       ui.text(correction, style: Style { color: :red, bold: true })
       ui.text(coach.reason(task.step))
     }
@@ -132,6 +148,10 @@ fn trainer(app: App) {
       ui.text(coach.reason(task.step))
     }
   }
+}
+
+fn introduction(current: Round) {
+  if current.is_on_example() { ui.text(coach.introduction(current.lesson())) }
 }
 
 fn key_guide() {

@@ -1,5 +1,6 @@
 // A Session runs the view with no terminal.
 import ./abacus { Move }
+import ./lesson { Lesson }
 
 const left = "\x1b[D"
 const right = "\x1b[C"
@@ -21,14 +22,14 @@ fn Pupil.makes(edit self, move: Move) -> Text {
 }
 
 fn Pupil.solves(edit self) -> Text {
-  while @app.attempt.hint() is some(move) { _ = @makes(move) }
+  while @app.round.attempt.hint() is some(move) { _ = @makes(move) }
   @types("")
 }
 
 test "the numbers stand beside the abacus, with the step to do" {
   var pupil = Pupil()
   screen = pupil.types("")
-  first = pupil.app.attempt.problem.terms[0]
+  first = pupil.app.round.attempt.problem.terms[0]
   expect screen.contains("Lesson 1: Unit beads") and screen.contains("[m]")
   expect screen.contains("▸   {first}") and screen.contains("Add {first} on the ones rod.")
 }
@@ -45,7 +46,7 @@ test "a wrong move is explained, shown for a moment and taken back" {
   var pupil = Pupil()
   screen = pupil.types("5")
   expect screen.contains("The five bead should stay") and screen.contains("is a direct move")
-  expect scene(pupil.app).beads.value() == 5 and pupil.app.attempt.beads.value() == 0
+  expect scene(pupil.app).beads.value() == 5 and pupil.app.round.attempt.beads.value() == 0
 
   pupil.session.advance(slip_time)
   expect pupil.types("").contains("The five bead should stay")
@@ -54,32 +55,93 @@ test "a wrong move is explained, shown for a moment and taken back" {
 
 test "a quick pupil needn't wait for a wrong move to be taken back" {
   var pupil = Pupil()
-  first = pupil.app.attempt.problem.terms[0]
+  first = pupil.app.round.attempt.problem.terms[0]
   expect pupil.types("5{first}").contains("Good.")
   expect scene(pupil.app).beads.value() == first
 }
 
 test "Enter sets another problem, but only once this one is solved" {
   var pupil = Pupil()
-  first = pupil.app.attempt.problem
+  first = pupil.app.round.attempt.problem
   _ = pupil.types("\r")
-  expect pupil.app.attempt.problem == first
+  expect pupil.app.round.attempt.problem == first
   expect pupil.solves().contains("That's it: {first.terms.sum()}.")
 
   _ = pupil.types("1q")
-  expect pupil.app.attempt.beads.value() == first.terms.sum()
+  expect pupil.app.round.attempt.beads.value() == first.terms.sum()
   _ = pupil.types("\r")
-  expect pupil.app.attempt.beads.value() == 0 and not pupil.app.attempt.is_solved()
+  expect pupil.app.round.attempt.beads.value() == 0 and not pupil.app.round.attempt.is_solved()
 }
 
 test "a hint names the keys and lights the beads, but moves nothing" {
   var pupil = Pupil()
-  first = pupil.app.attempt.problem.terms[0]
+  first = pupil.app.round.attempt.problem.terms[0]
   _ = pupil.types("n")
   expect pupil.types("h").contains("On the ones rod, push up {first}")
   expect scene(pupil.app).highlight == Highlight { rod: 0, other: first, tone: :hinted }
-  expect pupil.app.attempt.beads.value() == 0 and pupil.app.selected == 1
+  expect pupil.app.round.attempt.beads.value() == 0 and pupil.app.selected == 1
 
   _ = pupil.types("m{first}")
   expect scene(pupil.app).highlight is none
+}
+
+test "the introduction stays up for the example, and then goes" {
+  var pupil = Pupil()
+  expect pupil.types("1").contains("A bead counts")
+  _ = pupil.solves()
+  expect not pupil.types("\r").contains("A bead counts")
+}
+
+test "a pupil climbs through every lesson" {
+  var pupil = Pupil()
+  for lesson in Lesson.all {
+    expect pupil.types("").contains("Lesson {lesson.number()}: {lesson.title}")
+    for solved in 1..=round.problem_count {
+      screen = pupil.solves()
+      expect screen.count("●") == solved
+      expect screen.contains("You solved 6 of 6") == (solved == round.problem_count)
+      _ = pupil.types("\r")
+    }
+  }
+
+  expect pupil.app.round.lesson() == :large_numbers
+}
+
+test "a lesson that took a lot of help is offered again" {
+  var pupil = Pupil(), screen = ""
+  for _ in 0..round.problem_count {
+    _ = pupil.types("\rh")
+    screen = pupil.solves()
+  }
+
+  expect screen.count("○") == 6 and screen.contains("You solved 0 of 6")
+  expect pupil.types("\r").contains("Lesson 1")
+}
+
+// Returns whether the screen holds all of the words, however they've been wrapped.
+fn is_shown_whole(screen: Str, words: Str) -> Bool {
+  beside_abacus = screen.lines().map(
+    line => line.char_list().last_items(max(line.char_count() - 52, 0)).map(c => "{c}").join("")
+  )
+  beside_abacus.join(" ").words().list().join(" ").contains(words)
+}
+
+test "all that the trainer says fits on a screen of 80 by 24" {
+  lesson = each(Lesson.all)
+  var pupil = Pupil()
+  pupil.app.begin(lesson)
+  for _ in 0..round.problem_count {
+    while pupil.app.round.attempt.task() is some(task) {
+      if pupil.app.round.is_on_example() {
+        expect is_shown_whole(pupil.types(""), coach.introduction(lesson))
+      }
+
+      expect is_shown_whole(pupil.types("zo"), coach.reason(task.step))
+      expect is_shown_whole(pupil.types("h"), coach.reason(task.step))
+      _ = pupil.makes(pupil.app.round.attempt.hint() else panic("no hint"))
+    }
+
+    expect is_shown_whole(pupil.types(""), "Press Enter to go on.")
+    _ = pupil.types("\r")
+  }
 }
