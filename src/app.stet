@@ -16,6 +16,9 @@ pub type App {
   pub readonly wrong_moves: Size = 0,
   // A wrong move that's shown for a moment before it's taken back. The attempt never includes it.
   pub readonly slip: Move? = none,
+  pub readonly passed: Set<Lesson> = Set(),
+  // The lesson under the cursor, while the list of lessons is open.
+  pub menu: Lesson? = none,
 }
 
 pub fn App.new(seed: Int) -> App { App { rng: random.new(seed), round: Round.new(:unit_beads) } }
@@ -25,6 +28,7 @@ pub fn App.begin(edit self, lesson: Lesson) {
   @selected = 0
   @remark = :new_problem
   @slip = none
+  @menu = none
 }
 
 // Does nothing if there's no such rod, as at either end of the abacus.
@@ -42,6 +46,8 @@ pub fn App.slide(edit self, direction: Direction, amount: Amount) {
     @wrong_moves += 1
     @slip = move
   }
+
+  if @round.is_passed() { @passed.add(@round.lesson()) }
 }
 
 pub fn App.ask_for_hint(edit self) {

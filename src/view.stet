@@ -6,6 +6,7 @@ import ./app { App }
 import ./attempt { Attempt }
 import ./coach
 import ./keys
+import ./lesson { Lesson }
 import ./picture { Highlight, Scene }
 import ./round { Round }
 
@@ -29,7 +30,11 @@ pub fn show(edit app: App) {
 
   key_guide()
 
-  ui.intercept_keys(event => event is :key(key, :plain) and press(edit app, key))
+  if app.menu is some(cursor) {
+    lesson_menu(edit app, cursor)
+  } else {
+    ui.intercept_keys(event => event is :key(key, :plain) and press(edit app, key))
+  }
 
   // The timer is named after the count, so that each wrong move gets its full time.
   if app.slip is not none and ui.after("slip {app.wrong_moves}", slip_time) { app.take_back() }
@@ -42,7 +47,7 @@ fn press(edit app: App, key: Key) -> Bool {
     :right => app.select(app.selected - 1)
     :enter | :char(' ') => app.go_on()
     :char('h' | 'H' | '?') => app.ask_for_hint()
-    :escape => ui.quit()
+    :escape => app.menu = app.round.lesson()
     :char(letter) => return press_letter(edit app, letter.lower_ascii())
     else => return false
   }
@@ -154,6 +159,25 @@ fn introduction(current: Round) {
   if current.is_on_example() { ui.text(coach.introduction(current.lesson())) }
 }
 
+fn lesson_menu(edit app: App, cursor: Lesson) {
+  ui.dialog("menu", "Lessons", width: :fixed(42), gap: 1, () => {
+    count = Lesson.all.size
+    chosen = Lesson.all[
+      ui.list("lessons", count, Int(cursor), height: :at_most(count), position => {
+        lesson = Lesson.all[position]
+        mark = if app.passed.has(lesson) { "✓" } else { " " }
+        ui.label("{mark} {"{lesson.number()}".pad_start(2)}  {lesson.title}")
+      })
+    ]
+    app.menu = chosen
+
+    if ui.is_pressed(:enter, help: "begin") { app.begin(chosen) }
+    if ui.is_pressed(:escape, help: "back") { app.menu = none }
+    if ui.is_pressed(:char('q'), help: "quit") or ui.is_pressed(:char('Q')) { ui.quit() }
+    ui.key_help()
+  })
+}
+
 fn key_guide() {
   ui.styled_text(
     runs: [
@@ -171,7 +195,7 @@ fn key_guide() {
       Run { text: "h", style: strong },
       Run { text: " hint   ", style: muted },
       Run { text: "Esc", style: strong },
-      Run { text: " quit", style: muted },
+      Run { text: " lessons, quit", style: muted },
     ],
     wraps: false,
   )

@@ -1,9 +1,10 @@
 // A Session runs the view with no terminal.
 import ./abacus { Move }
-import ./lesson { Lesson }
 
 const left = "\x1b[D"
 const right = "\x1b[C"
+const down = "\x1b[B"
+const escape = "\x1b"
 
 type Pupil { app: App, session: ui.Session }
 
@@ -105,6 +106,7 @@ test "a pupil climbs through every lesson" {
   }
 
   expect pupil.app.round.lesson() == :large_numbers
+  expect pupil.types(escape).count("✓") == 12
 }
 
 test "a lesson that took a lot of help is offered again" {
@@ -116,6 +118,7 @@ test "a lesson that took a lot of help is offered again" {
 
   expect screen.count("○") == 6 and screen.contains("You solved 0 of 6")
   expect pupil.types("\r").contains("Lesson 1")
+  expect not pupil.types(escape).contains("✓")
 }
 
 // Returns whether the screen holds all of the words, however they've been wrapped.
@@ -144,4 +147,51 @@ test "all that the trainer says fits on a screen of 80 by 24" {
     expect is_shown_whole(pupil.types(""), "Press Enter to go on.")
     _ = pupil.types("\r")
   }
+}
+
+test "any lesson can be picked from the list, and three plus four passes in either order" {
+  var pupil = Pupil()
+  _ = pupil.types("n1")
+  expect pupil.types(escape).contains("12  Large numbers")
+  expect pupil.types(down + down + "\r").contains("Lesson 3: Adding with five")
+  expect pupil.types(each("35q", "3q5")).contains("That's it: 7.")
+}
+
+test "the list leaves the problem alone, and q quits only from there" {
+  var pupil = Pupil()
+  _ = pupil.types("1q")
+  expect not pupil.session.has_quit()
+
+  _ = pupil.types(escape)
+  _ = pupil.types("3" + down)
+  expect not pupil.types(escape).contains("Large numbers")
+  expect pupil.app.round.lesson() == :unit_beads and pupil.app.round.attempt.beads.value() == 1
+
+  _ = pupil.types(escape + "q")
+  expect pupil.session.has_quit()
+}
+
+type Action = key(u8) | next_move | list | wait | resize(u8, u8)
+
+test "no keys or window size can break the trainer" (lesson: Lesson, actions: List<Action>) {
+  typed = ["1", "4", "5", "9", "w", "t", "o", "n", "m", "z", "h", "\r", left, right, down]
+  var pupil = Pupil()
+  pupil.app.begin(lesson)
+  for action in actions {
+    match action {
+      :key(choice) => pupil.session.send_keys(typed[choice % typed.size])
+      :next_move => if pupil.app.menu is none and pupil.app.round.attempt.hint() is some(move) {
+        _ = pupil.makes(move)
+      }
+      :list => pupil.session.send_keys(escape)
+      :wait => pupil.session.advance(slip_time)
+      :resize(columns, rows) => pupil.session.resize((columns, rows / 3))
+    }
+
+    _ = pupil.types("")
+  }
+
+  if pupil.app.menu is not none { _ = pupil.types(escape) }
+  _ = pupil.solves()
+  expect scene(pupil.app).beads.value() == pupil.app.round.attempt.problem.terms.sum()
 }

@@ -1,6 +1,4 @@
 // Types into the built program, PROGRAM, on a terminal of its own, and checks what it draws.
-//
-// Keep this to starting, a key or two and quitting. Test whole screens with a ui.Session.
 import exec
 import net
 import settings
@@ -29,9 +27,15 @@ fn main() {
   terminal = Exec.stream(child, :input) else panic("it has no terminal")
   var screen = tui.Pane.new(80, 24, 0)
   wait_for(terminal, edit screen, "Lesson 1")
-  terminal.add("n".bytes)
-  wait_for(terminal, edit screen, "[n]")
   terminal.add("\x1b".bytes)
+  wait_for(terminal, edit screen, "Large numbers")
+
+  // Pick the third lesson, and add four to three, with one wrong move on the way.
+  terminal.add("\x1b[B\x1b[B\r34".bytes)
+  wait_for(terminal, edit screen, "This rod has only 1 unit")
+  terminal.add("5q".bytes)
+  wait_for(terminal, edit screen, "That's it: 7.")
+  terminal.add("\x1bq".bytes)
 
   // Read to the end, since it can't end while the terminal's buffer is full.
   while tasks.limit_waits(10s, () => terminal.next()) is not none {}
