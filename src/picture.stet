@@ -48,8 +48,10 @@ fn Layout.middle_of(self, rod: Rod) -> Int {
 
 // `labels` names the key for each rod, from the ones up.
 pub fn draw(edit frame: Frame, scene: Scene, labels: [Char; rod_count]) {
-  layout = Layout.within(frame.columns, frame.rows)
-    else return frame.put(0, 0, "Too small to draw", Style {})
+  layout = Layout.within(frame.columns, frame.rows) else {
+    for row, line in ["Too small:", "enlarge the", "window."] { frame.put(0, row, line, Style {}) }
+    return
+  }
 
   draw_case(edit frame, layout)
   for rod in 0..rod_count {

@@ -182,7 +182,7 @@ fn key_guide() {
   ui.styled_text(
     runs: [
       Run { text: " 1 2 3 4 5 6 7 8 9", style: strong },
-      Run { text: "  add: slide to the bar       ", style: muted },
+      Run { text: "  add         ", style: muted },
       Run { text: "← → or z…m", style: strong },
       Run { text: " pick a rod", style: muted },
     ],
@@ -191,7 +191,7 @@ fn key_guide() {
   ui.styled_text(
     runs: [
       Run { text: " q w e r t y u i o", style: strong },
-      Run { text: "  take the same away          ", style: muted },
+      Run { text: "  take away   ", style: muted },
       Run { text: "h", style: strong },
       Run { text: " hint   ", style: muted },
       Run { text: "Esc", style: strong },

@@ -195,3 +195,9 @@ test "no keys or window size can break the trainer" (lesson: Lesson, actions: Li
   _ = pupil.solves()
   expect scene(pupil.app).beads.value() == pupil.app.round.attempt.problem.terms.sum()
 }
+
+test "a narrow window still lists every key" {
+  var pupil = Pupil((60, 16))
+  screen = pupil.types("")
+  expect screen.contains("pick a rod") and screen.contains("Esc lessons, quit")
+}
