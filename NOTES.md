@@ -16,3 +16,19 @@
 4. A lesson never sets me a problem that needs a technique from a later lesson.
 5. A wrong move is explained and taken back, and I lose none of my work.
 6. I'm never stuck: until the problem is solved there's a hint, and the move it shows passes.
+
+## Other rules
+- Unit beads that move together go in one stroke. Adding 3 as 1, 1 and 1 is a wrong move.
+- An amount from 6 to 9 may be one stroke, or the five bead and the unit beads in either order.
+- A key that asks for beads the rod doesn't have is a wrong move too. Picking a rod never is.
+- A wrong move stays on the rods in red for just under a second, or until the next move or hint.
+- Every problem starts on a clear abacus, and the pupil sets its first number. No running total is
+  negative.
+- A carry onto a four, or a borrow from a five, counts as using ten and five together.
+- Hints put a complement before its carry, a borrow before its complement, and the half of a
+  complement of five that adds before the half that takes away. A rod that's half done comes first.
+- A lesson opens with a fixed example, and its last three problems are larger. Except in the two
+  review lessons at the end, every problem uses the lesson's own technique.
+- A lesson that isn't passed is offered again, but every lesson can be picked at any time. Picking
+  one starts it afresh.
+- Nothing is saved. The ticks for passed lessons last until the program ends.
