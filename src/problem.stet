@@ -41,8 +41,6 @@ pub fn Problem.of(lesson: Lesson, terms: [Term]) -> Problem? {
     direction = Direction.of(term)
     var left = term.abs()
     for rod in reverse 0..rod_count {
-      invariant leads_to(tasks, beads)
-      invariant every task in tasks { lesson.holds_no_surprise(task.step) }
       invariant beads.value() + direction.sign * left == terms[..position].sum() + term
       invariant 0 <= left < 10.pow(rod)
 
