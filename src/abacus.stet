@@ -35,6 +35,10 @@ pub table place_value(rod: Rod) -> Int {
   else => 1_000_000
 }
 
+claim every rod: Rod {
+  place_value(rod) == if rod == 0 { 1 } else { 10 * place_value(rod - 1) }
+}
+
 // One stroke on one rod. Adding slides beads to the bar, and subtracting slides them away. An
 // amount from 6 up moves the five bead and some unit beads together.
 pub data Move { rod: Rod, direction: Direction, amount: Amount }
@@ -47,6 +51,11 @@ pub fn units(digit: Digit) -> Int { digit % 5 }
 
 // Returns whether a rod that shows `digit` has the beads to make this amount in one stroke.
 pub fn can_slide(digit: Digit, direction: Direction, amount: Amount) -> Bool {
+  // Afterward there are from none to four unit beads at the bar, and at most one five.
+  claim result
+    == (0 <= digit % 5 + direction.sign * (amount % 5) <= 4
+      and 0 <= digit / 5 + direction.sign * (amount / 5) <= 1)
+
   match direction {
     :add => units(digit) + units(amount) <= 4 and not (has_five(amount) and has_five(digit))
     :subtract => units(digit) >= units(amount) and (has_five(digit) or not has_five(amount))
