@@ -6,6 +6,12 @@ const right = "\x1b[C"
 const down = "\x1b[B"
 const escape = "\x1b"
 
+// The keys are copied from README.md, so that a slip in the program's own table shows.
+fn keys_for(move: Move) -> Text {
+  amounts = if move.direction is :add { "123456789" } else { "qwertyuio" }
+  "{"zxcvbnm".char_list()[6 - move.rod]}{amounts.char_list()[move.amount - 1]}"
+}
+
 type Pupil { app: App, session: ui.Session }
 
 fn Pupil.new(size: (Int, Int) = (80, 24)) -> Pupil {
@@ -18,9 +24,7 @@ fn Pupil.types(edit self, typed: Str) -> Text {
   @session.render((edit provider) => with ui.View = edit provider { show(edit @app) }).text()
 }
 
-fn Pupil.makes(edit self, move: Move) -> Text {
-  @types("{keys.for_rods[move.rod]}{keys.for_stroke(move)}")
-}
+fn Pupil.makes(edit self, move: Move) -> Text { @types(keys_for(move)) }
 
 fn Pupil.solves(edit self) -> Text {
   while @app.round.attempt.hint() is some(move) { _ = @makes(move) }
@@ -41,6 +45,43 @@ test "arrows and letters pick a rod, and the arrows stop at each end" {
   expect pupil.types(left + left).contains("[b]")
   expect pupil.types("z" + left).contains("[z]")
   expect pupil.types("N").contains("[n]")
+}
+
+test "each key makes the move that README.md gives it, even with Caps Lock on" {
+  move = Move { rod: each(0..7), direction: each(Direction.all), amount: each(1..=9) }
+  for typed in [keys_for(move), keys_for(move).upper_ascii()] {
+    var pupil = Pupil()
+    _ = pupil.types(typed)
+    expect pupil.app.remark is :judged(made, _) and made == move
+  }
+}
+
+test "the key guide lists those keys in the order of their amounts" {
+  var pupil = Pupil()
+  expect pupil.types("").lines()[22..24] == [
+    " 1 2 3 4 5 6 7 8 9  add         ← → or z…m pick a rod",
+    " q w e r t y u i o  take away   h hint   Esc lessons, quit",
+  ]
+}
+
+test "the keys that a hint names are that move's" {
+  move = Move { rod: each(0..7), direction: each(Direction.all), amount: each(1..=9) }
+  (for_rod, for_stroke) = (keys_for(move)[..1], keys_for(move)[1..])
+  expect coach.hint(move, move.rod).ends_with(" Press {for_stroke}.")
+  expect coach.hint(move, (move.rod + 1) % 7).ends_with(" Press {for_rod}, then {for_stroke}.")
+}
+
+test "each key for a hint, or for going on, works" {
+  var pupil = Pupil()
+  expect pupil.types(each("h", "H", "?")).contains("On the ones rod")
+  _ = pupil.solves()
+  expect not pupil.types(each("\r", " ")).contains("That's it")
+}
+
+test "a key with no meaning changes nothing" {
+  var pupil = Pupil()
+  before = pupil.types("n")
+  expect pupil.types(each("0", "p", "a", "é", "\t", "\x7f", "\x17", down)) == before
 }
 
 test "a wrong move is explained, shown for a moment and taken back" {
