@@ -1,5 +1,7 @@
+import random
 import ./abacus { Amount, Direction }
 import ./helpers { minus, plus, showing, step_of }
+import ./textbook { Slide }
 
 fn first_mistake(number: Int, change: Int, moves: [Move]) -> Mistake? {
   current = step_of(number, change)
@@ -32,35 +34,28 @@ test first_mistake {
   3, 4, [minus(2)]                           => :too_many_units
 }
 
-// The textbook's rules, on a plain list of digits. Returns each slide of a five bead or of unit
-// beads, as its rod and signed amount. It shares no code with the trainer.
-fn textbook(rods: [Int], rod: Int, change: Int) -> List<(Int, Int)> {
-  sign = change.sign()
-  if not 0 <= rods[rod] + change <= 9 {
-    return textbook(rods, rod, change - sign * 10) + textbook(rods, rod + 1, sign)
-  }
-
-  if not 0 <= rods[rod] % 5 + change % 5 <= 4 { return [(rod, sign * 5), (rod, change - sign * 5)] }
-  [(rod, change / 5 * 5), (rod, change % 5)].filter(slide => slide.1 != 0)
-}
-
-// Tries every move on these beads, and then carries on after each slide that's still due.
-fn check_every_order(current: Step, beads: Abacus, due: [(Int, Int)]) {
+// Tries every move on every rod. Those that pass have to be the ones made of slides that are due.
+fn check_every_move(current: Step, beads: Abacus, due: [Slide]) {
   expect due.is_empty() == (beads == current.after)
-  for rod in 0..4 {
+  for rod in 0..rod_count {
     for direction in Direction.all {
       for amount in 1..=9 {
         move = Move { rod, direction, amount }
-        slides =
-          [amount / 5 * 5, amount % 5].filter(n => n != 0).map(n => (rod, direction.sign * n))
-        is_due = slides.all(slide => due.has(slide))
+        is_due = textbook.slides_in(move).all(slide => due.has(slide))
         expect (mistake(current, beads, move) is none) == is_due
-        if is_due and amount <= 5 {
-          moved = beads.after(move) else panic("the textbook's move is impossible")
-          check_every_order(current, moved, due.filter(slide => slide != slides[0]))
-        }
       }
     }
+  }
+}
+
+fn after_slide(beads: Abacus, slide: Slide) -> Abacus {
+  beads.after(slide.move()) else panic("the textbook's move is impossible")
+}
+
+fn check_every_order(current: Step, beads: Abacus, due: [Slide]) {
+  check_every_move(current, beads, due)
+  for slide in due {
+    check_every_order(current, after_slide(beads, slide), due.filter(other => other != slide))
   }
 }
 
@@ -69,8 +64,39 @@ test "exactly the textbook's moves pass, in every order" {
   for number in hundreds * 100..(hundreds + 1) * 100 {
     for change in -9..=9 {
       if change == 0 { continue }
-      rods = [number % 10, number / 10 % 10, hundreds]
-      check_every_order(step_of(number, change), showing(number), textbook(rods, 0, change))
+      due = textbook.slides_for(number, 0, change)
+      check_every_order(step_of(number, change), showing(number), due)
+    }
+  }
+}
+
+// A carry across the abacus has billions of orders, so each step here is made in one of them.
+test "exactly the textbook's moves pass on any rod, however far a carry or a borrow runs" {
+  (rod, last) = (each(0..rod_count), each(0..rod_count))
+  if last < rod { return }
+
+  var rng = random.new(rod * rod_count + last)
+  for digit in 0..=9 {
+    for change in -9..=9 {
+      if change == 0 or (0 <= digit + change <= 9) != (last == rod) { continue }
+
+      // The carry passes over nines, or the borrow over zeros, until it stops on the last rod.
+      (passed, stop) = if change > 0 { (9, rng.below(9)) } else { (0, 1 + rng.below(9)) }
+      var beads = showing(rng.below(10_000_000))
+      for at in rod..=last {
+        beads.digits[at] = if at == rod { digit } else if at < last { passed } else { stop }
+      }
+
+      current = step_of(beads.value(), change * 10.pow(rod))
+      var due = textbook.slides_for(beads.value(), rod, change)
+      expect due.any(slide => slide.rod == last)
+      rng.shuffle(edit due)
+      for done, slide in due {
+        check_every_move(current, beads, due[done..])
+        beads = after_slide(beads, slide)
+      }
+
+      check_every_move(current, beads, [])
     }
   }
 }
