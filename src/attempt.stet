@@ -1,6 +1,6 @@
 // A pupil's work on one problem. The beads change only by moves that the judge has passed.
 import ./abacus { Abacus, Direction, Move, Rod, can_slide, rod_count }
-import ./judge { Mistake, is_right }
+import ./judge { Mistake, is_due, is_right, is_under_way }
 import ./problem { Problem, Task }
 import ./step { Step }
 
@@ -14,14 +14,6 @@ pub type Attempt {
   claim if @tasks_done < @problem.tasks.size {
     is_under_way(@problem.tasks[@tasks_done].step, @beads)
   }
-
-// The step isn't finished, and every bead is either where it began or where it has to end up.
-spec fn is_under_way(step: Step, beads: Abacus) -> Bool {
-  beads != step.after and every rod in 0..rod_count {
-    (from, now, goal) = (step.before.digits[rod], beads.digits[rod], step.after.digits[rod])
-    (now / 5 == from / 5 or now / 5 == goal / 5) and (now % 5 == from % 5 or now % 5 == goal % 5)
-  }
-}
 
 pub type Verdict = step_goes_on | step_done | solved | wrong(Mistake)
 
@@ -37,6 +29,7 @@ pub fn Attempt.play(edit self, move: Move) -> Verdict {
 
   claim (result is not :wrong(_))
     == is_right(@problem.tasks[old @tasks_done].step, old @beads, move)
+  claim (result is not :wrong(_)) == is_due(@problem.tasks[old @tasks_done].step, old @beads, move)
   claim if result is :wrong(_) { self == old self } else { (old @beads).after(move) == @beads }
   claim (result is :solved) == @is_solved()
   claim @problem == old @problem
@@ -46,6 +39,7 @@ pub fn Attempt.play(edit self, move: Move) -> Verdict {
   claim if result is :step_done { @task()?.step.before == @beads }
 
   step = @problem.tasks[@tasks_done].step
+  proof judge.right_moves_are_the_textbooks(step, @beads, move)
   if judge.mistake(step, @beads, move) is some(mistake) { return :wrong(mistake) }
 
   @beads = @beads.after(move) else panic("the judge passed an impossible move")

@@ -3,7 +3,7 @@
 // In a step, each five bead and each group of unit beads moves at most once, straight to where it
 // has to end up. So a move is right if it puts beads in their final places, and that doesn't depend
 // on which of the other moves have been made. This is what lets the halves come in either order.
-import ./abacus { Abacus, Move, can_slide, has_five, rod_count, units }
+import ./abacus { Abacus, Move, Rod, can_slide, has_five, rod_count, units }
 import ./step { Step }
 
 pub type Mistake =
@@ -42,6 +42,58 @@ pub spec fn is_right(step: Step, beads: Abacus, move: Move) -> Bool {
   moved = beads.after(move) else return false
   (from, to, goal) = (beads.digits[move.rod], moved.digits[move.rod], step.after.digits[move.rod])
   (to / 5 == from / 5 or to / 5 == goal / 5) and (to % 5 == from % 5 or to % 5 == goal % 5)
+}
+
+// The step isn't finished, and every bead is either where it began or where it has to end up.
+pub spec fn is_under_way(step: Step, beads: Abacus) -> Bool {
+  beads != step.after and every rod in 0..rod_count {
+    (from, now, goal) = (step.before.digits[rod], beads.digits[rod], step.after.digits[rod])
+    (now / 5 == from / 5 or now / 5 == goal / 5) and (now % 5 == from % 5 or now % 5 == goal % 5)
+  }
+}
+
+// The textbook works from the beads that stand on the rods when the step begins, and never looks at
+// its result. A rod is asked for the step's amount, or for one if its neighbor has no room.
+spec fn asked_of(step: Step, rod: Rod) -> Int {
+  if rod < step.rod { return 0 }
+  if rod == step.rod { return step.direction.sign * step.amount }
+  has_room = 0 <= step.before.digits[rod - 1] + asked_of(step, rod - 1) <= 9
+  if has_room { 0 } else { step.direction.sign }
+}
+
+// Returns what the five bead and the unit beads of a rod each have to add. A rod with no room takes
+// the complement of ten, and one that's short of unit beads takes the complement of five.
+spec fn slides_on(step: Step, rod: Rod) -> (Int, Int) {
+  (digit, asked) = (step.before.digits[rod], asked_of(step, rod))
+  change = if 0 <= digit + asked <= 9 { asked } else { asked - step.direction.sign * 10 }
+  if 0 <= digit % 5 + change % 5 <= 4 { return (change / 5 * 5, change % 5) }
+  if change > 0 { (5, change - 5) } else { (-5, change + 5) }
+}
+
+// Whatever the move slides is one of the textbook's slides, and hasn't been made yet.
+pub spec fn is_due(step: Step, beads: Abacus, move: Move) -> Bool {
+  (for_five, for_units) = slides_on(step, move.rod)
+  (from, now) = (step.before.digits[move.rod], beads.digits[move.rod])
+  change = move.direction.sign * move.amount
+  (change / 5 == 0 or (change / 5 * 5 == for_five and now / 5 == from / 5))
+    and (change % 5 == 0 or (change % 5 == for_units and now % 5 == from % 5))
+}
+
+// This holds on every rod, however far a carry or a borrow runs and whichever slides came first.
+pub proof fn right_moves_are_the_textbooks(step: Step, beads: Abacus, move: Move) {
+  require is_under_way(step, beads)
+
+  claim is_right(step, beads, move) == is_due(step, beads, move)
+
+  textbook_reaches_the_result(step, move.rod)
+}
+
+pub proof fn textbook_reaches_the_result(step: Step, rod: Rod) {
+  claim step.after.digits[rod] == (step.before.digits[rod] + asked_of(step, rod)).floor_mod(10)
+  claim step.after.digits[rod]
+    == step.before.digits[rod] + slides_on(step, rod).0 + slides_on(step, rod).1
+
+  if rod > 0 { textbook_reaches_the_result(step, rod - 1) }
 }
 
 // Both moves pass in this order, and they finish the step.
