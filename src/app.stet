@@ -2,6 +2,7 @@
 import random { Rng }
 import ./abacus { Amount, Direction, Move, Rod }
 import ./attempt { Verdict }
+import ./judge
 import ./lesson { Lesson }
 import ./round { Round }
 
@@ -20,10 +21,22 @@ pub type App {
   // The lesson under the cursor, while the list of lessons is open.
   pub menu: Lesson? = none,
 }
+  // What the trainer says is never stale: it's about the beads and the step as they are now.
+  claim if @remark is :hint(move) { @round.attempt.calls_for(move) }
+  claim if @remark is :judged(move, :wrong(mistake)) {
+    @round.attempt.task() is some(task)
+      and judge.mistake(task.step, @round.attempt.beads, move) == mistake
+  }
+  // The only wrong move that's ever on the rods is the one that's being explained.
+  claim if @slip is some(move) {
+    @remark is :judged(explained, :wrong(_)) and explained == move
+  }
 
 pub fn App.new(seed: Int) -> App { App { rng: random.new(seed), round: Round.new(:unit_beads) } }
 
 pub fn App.begin(edit self, lesson: Lesson) {
+  claim @round.lesson() == lesson and @round.attempt.is_untouched() and @slip is none
+
   @round = Round.new(lesson)
   @selected = 0
   @remark = :new_problem
@@ -33,10 +46,26 @@ pub fn App.begin(edit self, lesson: Lesson) {
 
 // Does nothing if there's no such rod, as at either end of the abacus.
 pub fn App.select(edit self, rod: Int) {
+  claim @selected == if 0 <= rod < abacus.rod_count { rod } else { old @selected }
+  claim @round == old @round
+
   if Rod.of(rod) is some(found) { @selected = found }
 }
 
+// The move has been made if it was right. If it was wrong, it's explained and shown as a slip, and
+// the work is as it was. Once the problem is solved, a move does nothing to it.
+pub spec fn App.answers(self, before: App, move: Move) -> Bool {
+  work = before.round.attempt
+  is_wrong = not work.is_solved() and not work.calls_for(move)
+  @round.attempt.follows(work, move)
+    and @selected == before.selected
+    and (@remark is :judged(_, :wrong(_))) == is_wrong
+    and if is_wrong { @slip == move } else { @slip is none }
+}
+
 pub fn App.slide(edit self, direction: Direction, amount: Amount) {
+  claim @answers(old self, Move { rod: old @selected, direction, amount })
+
   if @round.attempt.is_solved() { return }
   move = Move { rod: @selected, direction, amount }
   verdict = @round.play(move)
@@ -51,15 +80,35 @@ pub fn App.slide(edit self, direction: Direction, amount: Amount) {
 }
 
 pub fn App.ask_for_hint(edit self) {
+  claim @round.attempt == old @round.attempt
+  claim @round.attempt.is_solved() or @remark is :hint(_)
+
   move = @round.take_hint() else return
   @remark = :hint(move)
   @slip = none
 }
 
-pub fn App.take_back(edit self) { @slip = none }
+pub fn App.take_back(edit self) {
+  claim @slip is none and @round == old @round and @remark == old @remark
+
+  @slip = none
+}
 
 // Moves on once the problem is solved.
 pub fn App.go_on(edit self) {
+  claim if (old @round).attempt.is_solved() {
+    @round.attempt.is_untouched()
+  } else {
+    @round == old @round
+  }
+
+  // Nobody is moved to another lesson without passing this one, and then only to the next.
+  claim if (old @round).is_passed() and (old @round).attempt.is_solved() {
+    @round.lesson().number() == min((old @round).lesson().number() + 1, Lesson.all.size)
+  } else {
+    @round.lesson() == (old @round).lesson()
+  }
+
   if not @round.attempt.is_solved() { return }
   if @round.is_over() { return @begin(@round.next_lesson()) }
   @round.set_next_problem(edit @rng)

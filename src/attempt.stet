@@ -19,6 +19,23 @@ pub type Verdict = step_goes_on | step_done | solved | wrong(Mistake)
 
 pub fn Attempt.new(take problem: Problem) -> Attempt { Attempt { problem } }
 
+pub spec fn Attempt.is_untouched(self) -> Bool { @tasks_done == 0 and @beads == Abacus {} }
+
+// The move is one that the textbook calls for now.
+pub spec fn Attempt.calls_for(self, move: Move) -> Bool {
+  @task() is some(task) and is_due(task.step, @beads, move)
+}
+
+// This is what the move makes of the work in `before`. A wrong move changes nothing. A right one
+// slides its beads, and leads to the next step exactly if it finishes this one.
+pub spec fn Attempt.follows(self, before: Attempt, move: Move) -> Bool {
+  if not before.calls_for(move) { return self == before }
+  is_step_done = before.task()?.step.after == @beads
+  @problem == before.problem
+    and before.beads.after(move) == @beads
+    and @tasks_done == before.tasks_done + if is_step_done { 1 } else { 0 }
+}
+
 // Returns the step that the pupil is on, or none once the problem is solved.
 pub fn Attempt.task(self) -> Task? { @problem.tasks.get(@tasks_done) }
 
@@ -29,9 +46,11 @@ pub fn Attempt.play(edit self, move: Move) -> Verdict {
 
   claim (result is not :wrong(_))
     == is_right(@problem.tasks[old @tasks_done].step, old @beads, move)
-  claim (result is not :wrong(_)) == is_due(@problem.tasks[old @tasks_done].step, old @beads, move)
+  claim (result is not :wrong(_)) == (old self).calls_for(move)
+  claim @follows(old self, move)
   claim if result is :wrong(_) { self == old self } else { (old @beads).after(move) == @beads }
   claim (result is :solved) == @is_solved()
+  claim (result is :step_done | :solved) == (@tasks_done > old @tasks_done)
   claim @problem == old @problem
   claim never panics
 
@@ -53,10 +72,13 @@ pub fn Attempt.play(edit self, move: Move) -> Verdict {
 pub fn Attempt.hint(self) -> Move? {
   claim (result is none) == @is_solved()
   claim if result is some(move) { is_right(@problem.tasks[@tasks_done].step, @beads, move) }
+  claim if result is some(move) { @calls_for(move) }
   claim never panics
 
   step = (try @task()).step
-  move_on(next_rod(step, @beads), step, @beads)
+  move = move_on(next_rod(step, @beads), step, @beads)
+  proof judge.right_moves_are_the_textbooks(step, @beads, move)
+  move
 }
 
 // A rod that's half done comes first. After that, hints follow the traditional order, in which a

@@ -37,7 +37,7 @@ table example_terms(lesson: Lesson) -> List<Term> {
 }
 
 pub fn Round.new(lesson: Lesson) -> Round {
-  claim result.lesson() == lesson
+  claim result.lesson() == lesson and result.attempt.is_untouched()
 
   example =
     Problem.of(lesson, example_terms(lesson)) else panic("the example doesn't suit its lesson")
@@ -67,12 +67,19 @@ pub fn Round.next_lesson(self) -> Lesson {
 }
 
 pub fn Round.play(edit self, move: Move) -> Verdict {
+  proved require not @attempt.is_solved()
+
+  claim @attempt.follows(old @attempt, move)
+  claim (result is not :wrong(_)) == (old @attempt).calls_for(move)
+
   verdict = @attempt.play(move)
   if verdict is :wrong(_) { @needed_help = true }
   verdict
 }
 
 pub fn Round.take_hint(edit self) -> Move? {
+  claim @attempt == old @attempt and result == @attempt.hint()
+
   move = try @attempt.hint()
   @needed_help = true
   move
@@ -80,7 +87,7 @@ pub fn Round.take_hint(edit self) -> Move? {
 
 pub fn Round.set_next_problem(edit self, edit rng: Rng) {
   require @attempt.is_solved() and not @is_over()
-  claim @lesson() == (old self).lesson()
+  claim @lesson() == (old self).lesson() and @attempt.is_untouched()
 
   @earlier.push(Solved { terms: @attempt.problem.terms, is_clean: not @needed_help })
   @needed_help = false
