@@ -1,7 +1,7 @@
 // What the screen shows, and what each key does.
 import extra/term_ui as ui
 import extra/tui { Key, Run, Style }
-import ./abacus { Direction }
+import ./abacus { Direction, Move, Rod }
 import ./app { App }
 import ./attempt { Attempt }
 import ./coach
@@ -42,6 +42,15 @@ pub fn show(edit app: App) {
 
 // Returns whether the key means anything.
 fn press(edit app: App, key: Key) -> Bool {
+  claim if stroke_for(key, old app.selected) is some(move) { app.answers(old app, move) }
+  claim if rod_for(key) is some(rod) { app.selected == rod }
+  claim if key is :char('h') { app.round.attempt.is_solved() or app.remark is :hint(_) }
+
+  // No other key touches the pupil's work, except to go on once the problem is solved.
+  claim stroke_for(key, old app.selected) is not none
+    or app.round.attempt == (old app).round.attempt
+    or (key is :enter | :char(' ') and (old app).round.attempt.is_solved())
+
   match key {
     :left => app.select(app.selected + 1)
     :right => app.select(app.selected - 1)
@@ -53,6 +62,41 @@ fn press(edit app: App, key: Key) -> Bool {
   }
 
   true
+}
+
+// These two give the keys as README.md does. They mustn't use the program's own table.
+
+spec fn stroke_for(key: Key, rod: Rod) -> Move? {
+  :char(letter) = key else return none
+  change = match letter.lower_ascii() {
+    '1'..='9' => Int(letter) - Int('0')
+    'q' => -1
+    'w' => -2
+    'e' => -3
+    'r' => -4
+    't' => -5
+    'y' => -6
+    'u' => -7
+    'i' => -8
+    'o' => -9
+    else => return none
+  }
+
+  Move { rod, direction: if change > 0 { :add } else { :subtract }, amount: change.abs() }
+}
+
+spec fn rod_for(key: Key) -> Rod? {
+  :char(letter) = key else return none
+  match letter.lower_ascii() {
+    'z' => 6
+    'x' => 5
+    'c' => 4
+    'v' => 3
+    'b' => 2
+    'n' => 1
+    'm' => 0
+    else => none
+  }
 }
 
 fn press_letter(edit app: App, letter: Char) -> Bool {
@@ -88,6 +132,24 @@ fn heading(current: Round) {
 }
 
 fn scene(app: App) -> Scene {
+  spec work = app.round.attempt.beads
+
+  // The pupil's own beads are drawn, except while a wrong move is shown.
+  claim result.beads == if app.slip is some(move) { work.after(move) else work } else { work }
+  claim result.selected == app.selected
+
+  // Beads are marked as wrong exactly if they're out of place, with where they'll go back to.
+  claim (result.highlight?.tone == :wrong) == (result.beads != work)
+  claim if result.highlight is some(mark) and mark.tone is :wrong {
+    result.beads.digits.with_item_at(mark.rod, mark.other) == work.digits
+  }
+
+  // A hint marks the beads that its move slides.
+  claim (result.highlight?.tone == :hinted) == (app.remark is :hint(_))
+  claim if app.remark is :hint(move) and result.highlight is some(mark) {
+    mark.rod == move.rod and mark.other == work.digits[move.rod] + move.direction.sign * move.amount
+  }
+
   (beads, selected) = (app.round.attempt.beads, app.selected)
   if app.slip is some(move) and beads.after(move) is some(slipped) {
     highlight = Highlight { rod: move.rod, other: beads.digits[move.rod], tone: :wrong }
