@@ -1,5 +1,7 @@
 // A Session runs the view with no terminal.
-import ./abacus { Move }
+import random { Rng }
+import ./screen { Screen }
+import ./textbook
 
 const left = "\x1b[D"
 const right = "\x1b[C"
@@ -18,11 +20,15 @@ fn Pupil.new(size: (Int, Int) = (80, 24)) -> Pupil {
   Pupil { app: App.new(1), session: ui.Session.new(size) }
 }
 
-// Returns the screen after these keys.
-fn Pupil.types(edit self, typed: Str) -> Text {
+fn Pupil.frame_after(edit self, typed: Str) -> tui.Frame {
   @session.send_keys(typed, uses_alt: false)
-  @session.render((edit provider) => with ui.View = edit provider { show(edit @app) }).text()
+  @session.render((edit provider) => with ui.View = edit provider { show(edit @app) })
 }
+
+// Returns the screen after these keys.
+fn Pupil.types(edit self, typed: Str) -> Text { @frame_after(typed).text() }
+
+fn Pupil.sees(edit self, after: Str = "") -> Screen { Screen.of(@frame_after(after)) }
 
 fn Pupil.makes(edit self, move: Move) -> Text { @types(keys_for(move)) }
 
@@ -241,4 +247,54 @@ test "a narrow window still lists every key" {
   var pupil = Pupil((60, 16))
   screen = pupil.types("")
   expect screen.contains("pick a rod") and screen.contains("Esc lessons, quit")
+}
+
+// Works the problem as the textbook does, from nothing but the screen, and makes the slides for
+// each digit in a random order.
+fn Pupil.works_from_the_screen(edit self, edit rng: Rng) {
+  numbers = @sees().numbers()
+  var total = 0
+  for position, number in numbers {
+    for rod in reverse 0..7 {
+      digit = textbook.digit_of(number.abs(), rod)
+      if digit == 0 { continue }
+      verb = if number > 0 { "Add" } else { "Subtract" }
+      var due = textbook.slides_for(total, rod, number.sign() * digit)
+      rng.shuffle(edit due)
+      for done, slide in due {
+        seen = @sees()
+        expect seen.numbers() == numbers and seen.picked_out() == [(position, rod)]
+        expect seen.words().starts_with("{verb} {digit} on the {textbook.rod_names[rod]} rod.")
+        expect seen.answer() is none
+
+        moved = @sees(after: keys_for(slide.move()))
+        total += slide.change * 10.pow(slide.rod)
+        expect moved.beads() == total and moved.picked_rods() == [slide.rod]
+        expect moved.words().contains("Good. Now the rest of it.") == (done < due.size - 1)
+      }
+    }
+  }
+
+  solved = @sees()
+  expect solved.numbers() == numbers and solved.picked_out().is_empty()
+  expect solved.beads() == numbers.sum() and solved.answer() == numbers.sum()
+  expect solved.words().starts_with("That's it: {numbers.sum()}.")
+}
+
+test "a pupil who knows the textbook passes any lesson from the screen alone" {
+  number = each(1..=12)
+  var pupil = Pupil(), rng = random.new(number)
+  _ = pupil.types(escape + down.repeat(number - 1) + "\r")
+  for _ in 0..6 {
+    seen = pupil.sees()
+    expect seen.heading().starts_with("Lesson {number}: ") and seen.beads() == 0
+    hardest = textbook.lessons_needed(seen.numbers()).max() else panic("there's nothing to do")
+    expect hardest == number or hardest <= 10 < number
+    pupil.works_from_the_screen(edit rng)
+    _ = pupil.types("\r")
+  }
+
+  expect pupil.sees().heading().starts_with("Lesson {min(number + 1, 12)}: ")
+  ticked = pupil.types(escape).lines().filter(line => line.contains("✓"))
+  expect ticked.size == 1 and ticked[0].contains(" {number}  ")
 }
