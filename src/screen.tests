@@ -1,6 +1,6 @@
 // Reads a screen of 80 by 24 as a pupil would. It knows nothing of the program's state or layout,
 // except that the words are to the right of the abacus.
-import extra/tui { Frame, Style }
+import extra/tui { Color, Frame, Style }
 
 const first_column_of_words = 52
 
@@ -109,4 +109,23 @@ pub fn Screen.picked_rods(self) -> List<Int> {
     expect (@rows[@rows.size - 3][@column_of(rod) - 1].char == '[') == is_picked
     is_picked
   })
+}
+
+// The upper halves of beads that are out of place, and of those that a hint points to.
+pub const red: Color = :numbered(203)
+pub const green: Color = :numbered(84)
+
+// Returns what the beads of this color are worth, each at its place on the abacus.
+pub fn Screen.worth_in(self, color: Color) -> Int {
+  var worth = 0
+  for rod in 0..7 {
+    (above, below) = @decks(rod)
+    (fives, units) = (
+      above.count(cell => cell.style.color == color),
+      below.count(cell => cell.style.color == color),
+    )
+    worth += (5 * fives + units) * 10.pow(rod)
+  }
+
+  worth
 }

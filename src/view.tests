@@ -1,7 +1,8 @@
 // A Session runs the view with no terminal.
 import random { Rng }
-import ./screen { Screen }
-import ./textbook
+import ./helpers { showing }
+import ./screen { Screen, green, red }
+import ./textbook { Slide }
 
 const left = "\x1b[D"
 const right = "\x1b[C"
@@ -250,8 +251,13 @@ test "a narrow window still lists every key" {
 }
 
 // Works the problem as the textbook does, from nothing but the screen, and makes the slides for
-// each digit in a random order.
-fn Pupil.works_from_the_screen(edit self, edit rng: Rng) {
+// each digit in a random order. `before_slide` gets what the beads show and the slides that are
+// due.
+fn Pupil.works_from_the_screen(
+  edit self,
+  edit rng: Rng,
+  before_slide: fn(edit Pupil, Int, [Slide]),
+) {
   numbers = @sees().numbers()
   var total = 0
   for position, number in numbers {
@@ -262,6 +268,7 @@ fn Pupil.works_from_the_screen(edit self, edit rng: Rng) {
       var due = textbook.slides_for(total, rod, number.sign() * digit)
       rng.shuffle(edit due)
       for done, slide in due {
+        before_slide(edit self, total, due[done..])
         seen = @sees()
         expect seen.numbers() == numbers and seen.picked_out() == [(position, rod)]
         expect seen.words().starts_with("{verb} {digit} on the {textbook.rod_names[rod]} rod.")
@@ -270,6 +277,7 @@ fn Pupil.works_from_the_screen(edit self, edit rng: Rng) {
         moved = @sees(after: keys_for(slide.move()))
         total += slide.change * 10.pow(slide.rod)
         expect moved.beads() == total and moved.picked_rods() == [slide.rod]
+        expect moved.worth_in(red) == 0 and moved.worth_in(green) == 0
         expect moved.words().contains("Good. Now the rest of it.") == (done < due.size - 1)
       }
     }
@@ -290,11 +298,75 @@ test "a pupil who knows the textbook passes any lesson from the screen alone" {
     expect seen.heading().starts_with("Lesson {number}: ") and seen.beads() == 0
     hardest = textbook.lessons_needed(seen.numbers()).max() else panic("there's nothing to do")
     expect hardest == number or hardest <= 10 < number
-    pupil.works_from_the_screen(edit rng)
+    pupil.works_from_the_screen(edit rng, (edit _, _, _) => {})
     _ = pupil.types("\r")
   }
 
   expect pupil.sees().heading().starts_with("Lesson {min(number + 1, 12)}: ")
   ticked = pupil.types(escape).lines().filter(line => line.contains("✓"))
   expect ticked.size == 1 and ticked[0].contains(" {number}  ")
+}
+
+// Makes a wrong move, more often than not on a rod that has work left, and sees it taken back.
+fn Pupil.slips(edit self, edit rng: Rng, total: Int, due: [Slide]) {
+  rod = if rng.chance(0.6) { due[0].rod } else { rng.below(7) }
+  move = Move { rod, direction: Direction.all[rng.below(2)], amount: 1 + rng.below(9) }
+  if textbook.slides_in(move).all(slide => due.has(slide)) { return }
+
+  // A move that asks for beads which the rod doesn't have can't be shown.
+  change = if move.direction is :add { move.amount } else { -move.amount }
+  digit = textbook.digit_of(total, rod)
+  has_beads = 0 <= digit % 5 + change % 5 <= 4 and 0 <= digit / 5 + change / 5 <= 1
+  slipped = if has_beads { change * 10.pow(rod) } else { 0 }
+  seen = @sees(after: keys_for(move))
+  expect seen.beads() == total + slipped and seen.worth_in(red) == slipped.abs()
+
+  :judged(_, :wrong(mistake)) = @app.remark else panic("a wrong move passed")
+  step = @app.round.attempt.task()?.step else panic("a wrong move solved the problem")
+  correction = coach.correction(step, showing(total), move, mistake)
+  expect seen.words() == "{coach.instruction(step)} {correction} {coach.reason(step)}"
+
+  // Half of the time, the pupil carries on without waiting.
+  if rng.chance(0.5) { return }
+  @session.advance(1s)
+  later = @sees()
+  expect later.beads() == total and later.worth_in(red) == 0 and later.words() == seen.words()
+}
+
+// Asks for a hint, whose words and beads have to show the same move, and one that's due.
+fn Pupil.reads_a_hint(edit self, total: Int, due: [Slide]) {
+  selected = @app.selected
+  seen = @sees(after: "h")
+  expect seen.beads() == total and seen.worth_in(red) == 0 and seen.picked_rods() == [selected]
+
+  :hint(move) = @app.remark else panic("there's no hint")
+  expect textbook.slides_in(move).all(slide => due.has(slide))
+  expect seen.words().contains(coach.hint(move, selected))
+  expect seen.worth_in(green) == move.amount * 10.pow(move.rod)
+}
+
+test "wrong moves and hints are shown at any point of a problem, and cost none of the work" {
+  lesson = each(Lesson.all)
+  var pupil = Pupil(), orders = random.new(1), rng = random.new(lesson.number())
+  pupil.app.begin(lesson)
+  for _ in 0..round.problem_count {
+    pupil.works_from_the_screen(edit orders, (edit working, total, due) => {
+      for _ in 0..rng.below(3) { working.slips(edit rng, total, due) }
+      if rng.chance(0.3) { working.reads_a_hint(total, due) }
+    })
+
+    _ = pupil.types("\r")
+  }
+}
+
+test "each wrong move stays on the rods for just under a second" {
+  var pupil = Pupil()
+  _ = pupil.types("5")
+  pupil.session.advance(800ms)
+  expect pupil.sees().beads() == 5
+  expect pupil.sees(after: "3").beads() == 3
+  pupil.session.advance(800ms)
+  expect pupil.sees().beads() == 3
+  pupil.session.advance(199ms)
+  expect pupil.sees().beads() == 0
 }
