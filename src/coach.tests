@@ -1,4 +1,5 @@
 import ./helpers { minus, plus, showing, step_of }
+import ./textbook { Slide, rod_names }
 
 fn reason_for(number: Int, change: Int) -> Text { reason(step_of(number, change)) }
 
@@ -32,6 +33,8 @@ test correction_for {
   5, 5, plus(5)    => "The five bead is already down."
   12, -5, minus(5) => "The five bead is already up."
   3, 4, plus(1)    => "The unit beads go down here."
+  6, -3, minus(1)  => "The unit beads go up here."
+  1, 2, plus(5)    => "The five bead should stay where it is."
   1, 5, plus(1)    => "The unit beads should stay where they are."
   1, 3, plus(1)    => "Too few unit beads. Slide them all in one stroke."
   0, 1, plus(2)    => "Too many unit beads."
@@ -47,4 +50,150 @@ test "a rod that's done is left alone" {
 test hint {
   plus(5), 0     => "On the ones rod, bring down the five. Press 5."
   minus(7, 1), 0 => "On the tens rod, lift the five and pull down 2 unit beads. Press n, then u."
+}
+
+test "each rod is called by its own name" {
+  rod = each(0..rod_count)
+  (name, place) = (rod_names[rod], 10.pow(rod))
+  expect instruction(step_of(0, 2 * place)) == "Add 2 on the {name} rod."
+  expect instruction(step_of(9 * place, -7 * place)) == "Subtract 7 on the {name} rod."
+  expect hint(plus(5, rod), rod) == "On the {name} rod, bring down the five. Press 5."
+}
+
+// Returns the amounts that these words say to slide, with a five bead and unit beads apart.
+fn amounts_named(text: Str) -> List<Int> {
+  words = text.replace("−", "-").words().map(word => word.trim_chars(ascii_set("(),.:")))
+  var amounts = List<Int>()
+  for at, word in words {
+    sign = match word {
+      "bring" | "push" | "add" => 1
+      "lift" | "pull" | "take" => -1
+      else => continue
+    }
+
+    if word is "bring" | "lift" {
+      amounts.push(sign * 5)
+      continue
+    }
+
+    // An amount may be followed by its two halves, as in "add 3 (+5 −2)".
+    numbers = words[at + if word == "add" { 1 } else { 2 }..].map(each => each.to_int())
+    match numbers {
+      [some(whole), some(first), some(second), ..] => {
+        expect first + second == sign * whole
+        amounts.extend([first, second])
+      }
+      [some(whole), ..] => amounts.extend(textbook.stroke(0, sign * whole).map(part => part.change))
+      else => panic("there's no amount after {word}")
+    }
+  }
+
+  amounts.sorted()
+}
+
+fn amounts_on(rod: Int, slides: [Slide]) -> List<Int> {
+  slides.filter(slide => slide.rod == rod).map(slide => slide.change).sorted()
+}
+
+test "the words of a hint slide the beads that its move does" {
+  move = Move { rod: 0, direction: each(Direction.all), amount: each(1..=9) }
+  expect amounts_named(hint(move, 0)) == amounts_on(0, textbook.slides_in(move))
+}
+
+test "the reason that's given for a step is the textbook's" {
+  // The rods to the left pass a carry or a borrow on for every distance, or stop it at once.
+  (rod, on_the_left) = (each(0, 3), each(0, 1, 4, 5, 9, 10, 49, 50, 199, 500))
+  for digit in 0..=9 {
+    for change in -9..=9 {
+      number = (on_the_left * 10 + digit) * 10.pow(rod)
+      if change == 0 or number + change * 10.pow(rod) < 0 { continue }
+      words = reason(step_of(number, change * 10.pow(rod)))
+      slides = textbook.slides_for(number, rod, change)
+      last = slides.map(slide => slide.rod).max() else panic("nothing slides")
+
+      why = if digit + change > 9 {
+        "passes 9, so use ten:"
+      } else if digit + change < 0 {
+        "is below 0, so use ten:"
+      } else if slides.any(slide => slide.change * change < 0) {
+        "is short of unit beads, so use five:"
+      } else {
+        "is a direct move:"
+      }
+
+      expect words.starts_with("{digit} {if change > 0 { "+" } else { "−" }} {change.abs()} {why} ")
+      expect words.contains("clear each 9") == (last > rod + 1 and change > 0)
+      expect words.contains("make each 0") == (last > rod + 1 and change < 0)
+
+      // A carry or a borrow is told last, as the slides on the rod where it stops.
+      (first_half, second_half) = if last == rod {
+        (words[..], none)
+      } else {
+        words.cut_text(", and ")
+      }
+
+      expect amounts_named(first_half) == amounts_on(rod, slides)
+      if last > rod {
+        expect amounts_named(second_half else "") == amounts_on(last, slides)
+        expect words.ends_with(" on the {rod_names[last]} rod.")
+      }
+    }
+  }
+}
+
+// Returns every correction that's true of this move, given the slides that are due on its rod.
+fn true_corrections(digit: Int, due: [Int], is_part_of_step: Bool, move: Move) -> List<Text> {
+  (name, is_adding) = (rod_names[move.rod], move.direction is :add)
+  (slid, units_due) = (move.amount % 5, due.first_where(change => change.abs() < 5) else 0)
+  (wanted, free) = if is_adding { (units_due, 4 - digit % 5) } else { (-units_due, digit % 5) }
+  left = ["no unit beads", "only 1 unit bead", "only 2 unit beads", "only 3 unit beads", ""][free]
+  corrections: List<(Text, Bool)> = [
+    ("The {name} rod doesn't change in this step.", not is_part_of_step),
+    (
+      "The {name} rod is already right. The rest is on another rod.",
+      is_part_of_step and due.is_empty(),
+    ),
+    ("The five bead is already down.", move.amount >= 5 and is_adding and digit >= 5),
+    ("The five bead is already up.", move.amount >= 5 and not is_adding and digit < 5),
+    ("This rod has {left} to push up.", is_adding and slid > free),
+    ("This rod has {left} to pull down.", not is_adding and slid > free),
+    (
+      "The five bead should stay where it is.",
+      move.amount >= 5 and not due.has(5) and not due.has(-5),
+    ),
+    ("The unit beads should stay where they are.", slid > 0 and units_due == 0),
+    ("The unit beads go up here.", slid > 0 and not is_adding and units_due > 0),
+    ("The unit beads go down here.", slid > 0 and is_adding and units_due < 0),
+    ("Too few unit beads. Slide them all in one stroke.", 0 < slid < wanted),
+    ("Too many unit beads.", 0 < wanted < slid),
+  ]
+  corrections.filter(((_, is_true)) => is_true).map(((words, _)) => words)
+}
+
+test "what's said about a wrong move is true of the beads" {
+  (rod, direction, amount) = (each(0, 5), each(Direction.all), each(1..=9))
+  for digit in 0..=9 {
+    for change in -9..=9 {
+      if change == 0 { continue }
+      number = (40 + digit) * 10.pow(rod)
+      current = step_of(number, change * 10.pow(rod))
+      slides = textbook.slides_for(number, rod, change)
+
+      // The move is tried at the start of the step, and after each one of its slides.
+      for made in 0..=slides.size {
+        var beads = current.before, due = copy slides
+        if made < slides.size {
+          beads = beads.after(due.remove(made).move()) else panic("the slide is impossible")
+        }
+
+        for on in [rod, rod + 1] {
+          move = Move { rod: on, direction, amount }
+          found = judge.mistake(current, beads, move) else continue
+          is_part_of_step = slides.any(slide => slide.rod == on)
+          expect true_corrections(beads.digits[on], amounts_on(on, due), is_part_of_step, move)
+            .has(correction(current, beads, move, found))
+        }
+      }
+    }
+  }
 }
