@@ -1,6 +1,6 @@
 // A pupil's work on one problem. The beads change only by moves that the judge has passed.
 import ./abacus { Abacus, Direction, Move, Rod, can_slide, rod_count }
-import ./judge { Mistake, is_due, is_right, is_under_way }
+import ./judge { Mistake, is_due, is_right, is_under_way, slides_left }
 import ./problem { Problem, Task }
 import ./step { Step }
 
@@ -54,11 +54,17 @@ pub fn Attempt.play(edit self, move: Move) -> Verdict {
   claim @problem == old @problem
   claim never panics
 
+  // Right moves can't go round in circles, so following the hints always finishes a step.
+  claim if result is :step_goes_on and @task() is some(task) {
+    slides_left(task.step, @beads) < slides_left(task.step, old @beads)
+  }
+
   // A step is judged on the beads that really stand on the rods when it begins.
   claim if result is :step_done { @task()?.step.before == @beads }
 
   step = @problem.tasks[@tasks_done].step
   proof judge.right_moves_are_the_textbooks(step, @beads, move)
+  proof judge.right_move_makes_progress(step, @beads, move)
   if judge.mistake(step, @beads, move) is some(mistake) { return :wrong(mistake) }
 
   @beads = @beads.after(move) else panic("the judge passed an impossible move")

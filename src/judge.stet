@@ -52,6 +52,23 @@ pub spec fn is_under_way(step: Step, beads: Abacus) -> Bool {
   }
 }
 
+// Counts the five beads and the groups of unit beads that aren't yet where they have to end up.
+pub spec fn slides_left(step: Step, beads: Abacus) -> Int {
+  range_list(0, rod_count).sum(rod => slides_between(beads.digits[rod], step.after.digits[rod]))
+}
+
+spec fn slides_between(from: Int, to: Int) -> Int {
+  (if from / 5 == to / 5 { 0 } else { 1 }) + (if from % 5 == to % 5 { 0 } else { 1 })
+}
+
+pub proof fn right_move_makes_progress(step: Step, beads: Abacus, move: Move) {
+  claim if is_right(step, beads, move) and beads.after(move) is some(moved) {
+    slides_left(step, moved) < slides_left(step, beads)
+  } by {
+    cases move.rod
+  }
+}
+
 // The textbook works from the beads that stand on the rods when the step begins, and never looks at
 // its result. A rod is asked for the step's amount, or for one if its neighbor has no room.
 spec fn asked_of(step: Step, rod: Rod) -> Int {
