@@ -1,3 +1,4 @@
+import random
 import ./helpers { minus, plus, showing, step_of }
 import ./textbook { Slide, rod_names }
 
@@ -196,4 +197,44 @@ test "what's said about a wrong move is true of the beads" {
       }
     }
   }
+}
+
+test "an introduction talks through the example that's on the screen" {
+  lesson = Lesson.all[each(2..10)]
+  [first, second] = Round.new(lesson).attempt.problem.terms else panic("it isn't one sum")
+  sum = "{first} {if second > 0 { "+" } else { "−" }} {second.abs()}"
+  (_, some(working)) = introduction(lesson).cut_text(" {sum}") else panic("it doesn't name {sum}")
+  expect not working[0].is_digit()
+
+  // The later introductions don't list their moves one by one.
+  if lesson.number() <= 6 {
+    expect amounts_named(working)
+      == textbook.slides_for(first, 0, second).map(slide => slide.change).sorted()
+  }
+}
+
+test "the first introductions name the keys" {
+  expect introduction(:unit_beads).contains("1 to 4 to push that many up, and q w e r to pull")
+  expect introduction(:five_bead).contains("Press 5 to bring it down, and t to lift it.")
+}
+
+// Sums up a round in which the pupil took a hint in this many problems.
+fn summary_after(lesson: Lesson, hints: Int) -> Text {
+  var rng = random.new(1), current = Round.new(lesson)
+  for position in 0..round.problem_count {
+    if position > 0 { current.set_next_problem(edit rng) }
+    if position < hints { _ = current.take_hint() }
+    while current.attempt.hint() is some(move) { _ = current.play(move) }
+  }
+
+  summary(current)
+}
+
+test "the summary gives the score, and what comes next" {
+  expect summary_after(:add_with_ten, hints: 2)
+    == "You solved 4 of 6 without help. Lesson passed! Next: Subtracting with ten."
+  expect summary_after(:add_with_ten, hints: 3)
+    == "You solved 3 of 6 without help. It takes 4 to pass, so let's go through it once more."
+  expect summary_after(:large_numbers, hints: 0)
+    == "You solved 6 of 6 without help. That was the last lesson. Well done! Stay on for more practice."
 }

@@ -43,3 +43,15 @@ test "no problem comes twice in a round" (chosen: Lesson, seed: Int) {
   columns = done.earlier.map(solved => solved.terms) + [done.attempt.problem.terms]
   expect done.is_passed() and Set.of(columns).size == problem_count
 }
+
+test "the last three problems have one more number, and start with one more digit" (
+  chosen: Lesson,
+  seed: Int,
+) {
+  done = played(chosen, 0, seed)
+  columns = done.earlier[1..].map(solved => solved.terms) + [done.attempt.problem.terms]
+  sizes = columns.map(terms => (terms.size, "{terms[0]}".size))
+  easier = sizes[0]
+  harder = (easier.0 + 1, easier.1 + 1)
+  expect sizes == [easier, easier, harder, harder, harder]
+}

@@ -62,6 +62,13 @@ pub fn Screen.picked_out(self) -> List<(Int, Int)> {
   picked
 }
 
+// Returns how many numbers are dimmed, after checking that they're the first ones.
+pub fn Screen.numbers_done(self) -> Int {
+  dimmed = @side()[..@rule()].map(line => line.any(cell => cell.char.is_digit() and cell.style.dim))
+  expect dimmed.reversed().is_sorted()
+  dimmed.count(is_dim => is_dim)
+}
+
 pub fn Screen.answer(self) -> Int? { text_of(@side()[@rule() + 1]).trim().to_int() }
 
 // Returns what the trainer says, as one line.
@@ -99,6 +106,10 @@ pub fn Screen.beads(self) -> Int {
 
   expect written == "{number}".pad_start(7)
   number
+}
+
+pub fn Screen.dotted_rods(self) -> List<Int> {
+  [0, 1, 2, 3, 4, 5, 6].filter(rod => @rows.any(row => row[@column_of(rod)].char == '•'))
 }
 
 // Returns the rods that are drawn as picked.

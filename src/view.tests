@@ -147,7 +147,7 @@ test "a pupil climbs through every lesson" {
     expect pupil.types("").contains("Lesson {lesson.number()}: {lesson.title}")
     for solved in 1..=round.problem_count {
       screen = pupil.solves()
-      expect screen.count("●") == solved
+      expect screen.count("●") == solved and screen.count("·") == 6 - solved
       expect screen.contains("You solved 6 of 6") == (solved == round.problem_count)
       _ = pupil.types("\r")
     }
@@ -203,6 +203,45 @@ test "any lesson can be picked from the list, and three plus four passes in eith
   expect pupil.types(escape).contains("12  Large numbers")
   expect pupil.types(down + down + "\r").contains("Lesson 3: Adding with five")
   expect pupil.types(each("35q", "3q5")).contains("That's it: 7.")
+}
+
+test "the list names each lesson after its technique" {
+  var pupil = Pupil()
+  listed = pupil.types(escape)
+  titles = [
+    "Unit beads",
+    "The five bead",
+    "Adding with five",
+    "Subtracting with five",
+    "Adding with ten",
+    "Subtracting with ten",
+    "Adding with ten and five",
+    "Subtracting with ten and five",
+    "Carrying into a nine",
+    "Borrowing from a zero",
+    "Long sums",
+    "Large numbers",
+  ]
+  for position, title in titles { expect listed.contains(" {position + 1}  {title}  ") }
+}
+
+test "the list opens at the current lesson, and picking it starts it afresh" {
+  var pupil = Pupil()
+  fresh = pupil.types(escape + down + down + "\r")
+  _ = pupil.solves()
+  _ = pupil.types("\rhn9")
+  expect pupil.types(escape + "\r") == fresh
+}
+
+test "nothing that was said of one problem stays up for the next" {
+  var pupil = Pupil()
+  _ = pupil.solves()
+  expect pupil.sees(after: "\r").words().ends_with("on the ones rod.")
+}
+
+test "the dots on the bar mark the ones, the thousands and the millions" {
+  var pupil = Pupil()
+  expect pupil.sees().dotted_rods() == [0, 3, 6]
 }
 
 test "the list leaves the problem alone, and q quits only from there" {
@@ -272,7 +311,7 @@ fn Pupil.works_from_the_screen(
         seen = @sees()
         expect seen.numbers() == numbers and seen.picked_out() == [(position, rod)]
         expect seen.words().starts_with("{verb} {digit} on the {textbook.rod_names[rod]} rod.")
-        expect seen.answer() is none
+        expect seen.numbers_done() == position and seen.answer() is none
 
         moved = @sees(after: keys_for(slide.move()))
         total += slide.change * 10.pow(slide.rod)
