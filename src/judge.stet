@@ -64,8 +64,6 @@ spec fn slides_between(from: Int, to: Int) -> Int {
 pub proof fn right_move_makes_progress(step: Step, beads: Abacus, move: Move) {
   claim if is_right(step, beads, move) and beads.after(move) is some(moved) {
     slides_left(step, moved) < slides_left(step, beads)
-  } by {
-    cases move.rod
   }
 }
 
