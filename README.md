@@ -26,21 +26,41 @@ wrong move and no hint, and the next lesson follows.
 
 ## What's proved
 - When the trainer calls a problem solved, the beads show the sum of its numbers.
+- A problem's steps are the digits of its numbers, from the top down and from left to right, each
+  with its number's sign. Only zeros are left out.
 - Each digit is judged from the beads that the digit before it left on the rods. A move passes
-  exactly if the beads it slides land where that digit's result needs them, however far a carry or a
-  borrow runs.
+  exactly if it's made of the textbook's slides for those beads, and they haven't been made yet.
+  That holds on every rod, however far a carry or a borrow runs. Those slides give the digit's
+  result.
 - Both halves of a complement of five or of ten pass in either order. Where a digit takes more
   moves, making one right move never spoils a right move of other beads.
-- A wrong move changes nothing in the pupil's work.
-- Until a problem is solved there's a next move for the hint, and that move passes.
-- No problem needs the five bead, a complement or a long carry before the lesson that teaches it.
-  The code gets there by checking: it works through every problem before setting it, and throws
-  away any that goes too far.
+- Each letter and digit in the first three rows of keys above picks that rod, or has that move
+  judged on the picked rod. No other key changes the work on an unsolved problem.
+- A wrong move changes nothing in the pupil's work, and the trainer has a mistake to explain, found
+  on the beads as they stand. The beads that go to be drawn are the pupil's own, except while that
+  move is shown, when those it slid are marked. Taking it back leaves the work as it was.
+- Until a problem is solved `h` gives a move that passes, and a hint is gone before it can go stale.
+  Each right move leaves fewer slides to make, so following the hints finishes the problem.
+- Beginning a lesson sets a problem of that lesson on a clear abacus. Going on stays in the lesson
+  until it's passed, and then leads only to the next.
+
+The proofs start from a key that's been handed to the trainer, with the list of lessons closed. They
+stop at which beads to draw and which mistake or hint to tell of. Most say nothing of a call that
+panics or never returns, though judging a move and finding a hint are proved not to panic.
+
+## What's checked at run time
+No problem needs the five bead, a complement or a long carry before the lesson that teaches it. The
+code works through every problem before setting it, and throws away any that goes too far. It's
+proved that this check is right, and that no problem gets past it.
 
 ## What's only tested
-- That the moves which pass are the textbook's, against a separate model that tries every order.
-- That numbers are worked from left to right, and that a fresh problem is always found.
-- The trainer's words, the keys, the picture and the pacing of lessons.
+- What's on the screen: the column with its signs and the digit being worked, the beads and their
+  colors. At 80 by 24, a model pupil passes every lesson from the drawn cells alone.
+- That the trainer's words are true of the beads: the names of the rods, the reason for a step, the
+  corrections and the hints. Of the introductions, only the keys and the examples are tested.
+- That keys reach the trainer, the arrows, the list of lessons, and the timer that takes a wrong
+  move back.
+- That a fresh problem is always found, the pass mark and the pacing of lessons.
 
 ## Where things are
 | In src/ | What it has |
@@ -49,3 +69,6 @@ wrong move and no hint, and the next lesson follows.
 | lesson, problem, setter | What each lesson allows, a checked problem, and making one up |
 | attempt, round, app | The pupil's work on a problem, in a lesson and in a sitting |
 | coach, keys, picture, view, main | The words, the keys and the screen |
+
+Three files in src/ only serve the tests. textbook.tests is a separate model of the technique,
+screen.tests reads a drawn screen, and helpers.tests has short ways to write beads and moves.
