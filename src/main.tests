@@ -36,3 +36,18 @@ test "it says so if there's no terminal" {
   Terminal.attached = false
   expect main() == 1 and Log.lines.any(line => line.contains("can't use the terminal"))
 }
+
+// Presses these keys a second apart, and then Ctrl-C, which is what has to end the program.
+fn after_pressing(keys: [Text]) -> App {
+  run_as_written()
+  for position, key in keys { Stdin.after(1s * (position + 1), key) }
+  Stdin.after(1s * (keys.size + 1), "\x03")
+  var sitting = App.new(1)
+  expect run_on_screen(edit sitting) is :interrupted
+  sitting
+}
+
+// A terminal sends Alt and a key as Esc and that key, all at once.
+test "Alt-Enter doesn't start the lesson again, and Alt-q doesn't quit" {
+  expect after_pressing(["1", each("\x1b\r", "\x1bq")]).round.attempt.beads.value() == 1
+}
