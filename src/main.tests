@@ -51,3 +51,12 @@ fn after_pressing(keys: [Text]) -> App {
 test "Alt-Enter doesn't start the lesson again, and Alt-q doesn't quit" {
   expect after_pressing(["1", each("\x1b\r", "\x1bq")]).round.attempt.beads.value() == 1
 }
+
+test "a key does nothing while Alt is held, whether or not the list is open" {
+  key = Char(u8(each(0x20..0x7f)))
+  (pressed, is_listing) = ("\x1b{key}", each(false, true))
+  sitting = after_pressing(if is_listing { ["1", "\x1b", pressed] } else { ["1", pressed] })
+  expect sitting.round.attempt.beads.value() == 1 and sitting.selected == 0
+  expect sitting.remark is :judged(_, :step_done)
+  expect sitting.menu == if is_listing { :unit_beads } else { none }
+}
