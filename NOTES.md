@@ -21,6 +21,8 @@
 - Unit beads that move together go in one stroke. Adding 3 as 1, 1 and 1 is a wrong move.
 - An amount from 6 to 9 may be one stroke, or the five bead and the unit beads in either order.
 - A key that asks for beads the rod doesn't have is a wrong move too. Picking a rod never is.
+- A key does nothing while Alt is held. A terminal sends Alt as Esc, so Esc and a key that come
+  within 50 ms of each other do nothing either.
 - A wrong move stays on the rods in red for just under a second, or until the next move or hint.
 - Every problem starts on a clear abacus, and the pupil sets its first number. No running total is
   negative.

@@ -15,8 +15,8 @@ data Options is cli.Cli {}
 // How long the program has to finish after a signal such as SIGTERM.
 const time_to_stop = 5s
 
-// Without Alt, a key that comes straight after Esc is still a key of its own.
-const screen_options = ui.Options { uses_mouse: false, uses_alt: false }
+// Leave `uses_alt` on. Without it, Alt and a key would open the list and then press the key there.
+const screen_options = ui.Options { uses_mouse: false }
 
 // Takes over the terminal, runs the view until it ends, and then puts the terminal back.
 fn run_on_screen(edit app: App) -> ui.Ending {

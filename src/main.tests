@@ -14,7 +14,8 @@ test "Esc and q quit, and the terminal is put back" {
   // If the q were lost, the program would rightly keep running.
   run_as_written()
   Stdin.after(1s, "n")
-  Stdin.after(2s, "\x1bq")
+  Stdin.after(2s, "\x1b")
+  Stdin.after(2100ms, "q")
   expect main() == 0 and Terminal.mode is :normal
   expect Stdout.out.contains("Lesson 1")
 }

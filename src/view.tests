@@ -22,6 +22,7 @@ fn Pupil.new(size: (Int, Int) = (80, 24)) -> Pupil {
 }
 
 fn Pupil.frame_after(edit self, typed: Str) -> tui.Frame {
+  // Here Esc and the key after it are two presses. main.tests has the tests of Alt.
   @session.send_keys(typed, uses_alt: false)
   @session.render((edit provider) => with ui.View = edit provider { show(edit @app) })
 }

@@ -35,7 +35,9 @@ fn main() {
   wait_for(terminal, edit screen, "This rod has only 1 unit")
   terminal.add("5q".bytes)
   wait_for(terminal, edit screen, "That's it: 7.")
-  terminal.add("\x1bq".bytes)
+  terminal.add("\x1b".bytes)
+  wait_for(terminal, edit screen, "Large numbers")
+  terminal.add("q".bytes)
 
   // Read to the end, since it can't end while the terminal's buffer is full.
   while tasks.limit_waits(10s, () => terminal.next()) is not none {}
