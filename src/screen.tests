@@ -1,8 +1,6 @@
-// Reads a screen of 80 by 24 as a pupil would. It knows nothing of the program's state or layout,
-// except that the words are to the right of the abacus.
+// Reads a screen as a pupil would. It knows nothing of the program's state or layout, except that
+// the words are to the right of the abacus. It reads the words at any size, and beads at 80 by 24.
 import extra/tui { Color, Frame, Style }
-
-const first_column_of_words = 52
 
 data Cell { char: Char, style: Style }
 
@@ -24,9 +22,16 @@ fn text_of(cells: [Cell]) -> Text { cells.map(cell => "{cell.char}").join("") }
 
 pub fn Screen.heading(self) -> Text { text_of(@rows[0]).trim() }
 
+// The rule below the numbers is indented by two.
+pub fn Screen.first_column_of_words(self) -> Int {
+  starts = @rows.filter_map(row => row.find_where(cell => cell.char == '─'))
+  (starts.first() else panic("the column has no rule")) - 2
+}
+
 // The lines beside the abacus, between the heading and the key guide.
 fn Screen.side(self) -> List<List<Cell>> {
-  @rows[1..@rows.size - 2].map(row => copy row[first_column_of_words..])
+  first = @first_column_of_words()
+  @rows[1..@rows.size - 2].map(row => copy row[first..])
 }
 
 fn Screen.rule(self) -> Int {

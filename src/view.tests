@@ -290,6 +290,12 @@ test "a narrow window still lists every key" {
   expect screen.contains("pick a rod") and screen.contains("Esc lessons, quit")
 }
 
+test "a short window shows the whole of an explanation" {
+  var pupil = Pupil((80, 16))
+  pupil.app.begin(:long_sums)
+  expect pupil.sees(after: "n4m7n3").words().ends_with("and pull down 2 unit beads.")
+}
+
 // Works the problem as the textbook does, from nothing but the screen, and makes the slides for
 // each digit in a random order. `before_slide` gets what the beads show and the slides that are
 // due.
