@@ -296,6 +296,32 @@ test "a short window shows the whole of an explanation" {
   expect pupil.sees(after: "n4m7n3").words().ends_with("and pull down 2 unit beads.")
 }
 
+// Types the same keys in both windows. The small one may leave words out only if it says so, and
+// the abacus has already shrunk to 23 columns, which is the least that it can be drawn in.
+fn compare_words(edit small: Pupil, edit roomy: Pupil, typed: Str) {
+  (frame, whole) = (small.frame_after(typed), roomy.sees(after: typed))
+  seen = Screen.of(frame)
+  expect seen.numbers() == whole.numbers() and not frame.text().contains("Too small")
+  if seen.words() != whole.words() {
+    expect seen.words().ends_with("Enlarge the window for more.")
+    expect seen.first_column_of_words() == 24
+  }
+}
+
+test "in any window that holds the abacus, the trainer is heard out or asks for more room" {
+  (lesson, size) = (each(Lesson.all), each((52, 15), (60, 18), (80, 15), (80, 20), (160, 15)))
+  var small = Pupil(size), roomy = Pupil((80, 40))
+  small.app.begin(lesson)
+  roomy.app.begin(lesson)
+  for _ in 0..round.problem_count {
+    while roomy.app.round.attempt.hint() is some(move) {
+      for typed in ["", "zo", "h", keys_for(move)] { compare_words(edit small, edit roomy, typed) }
+    }
+
+    compare_words(edit small, edit roomy, "\r")
+  }
+}
+
 // Works the problem as the textbook does, from nothing but the screen, and makes the slides for
 // each digit in a random order. `before_slide` gets what the beads show and the slides that are
 // due.
