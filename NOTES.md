@@ -24,6 +24,8 @@
 - A key does nothing while Alt is held. A terminal sends Alt as Esc, so Esc and a key that come
   within 50 ms of each other do nothing either.
 - A wrong move stays on the rods in red for just under a second, or until the next move or hint.
+- In a short window the abacus narrows when the trainer's words need the room. If they still don't
+  fit, their last line asks for a larger window.
 - Every problem starts on a clear abacus, and the pupil sets its first number. No running total is
   negative.
 - A carry onto a four, or a borrow from a five, counts as using ten and five together.

@@ -22,6 +22,9 @@ const selection = Style { color: :cyan, bold: true }
 // Three rows for the frame and the bar, and two for the labels below them.
 const fixed_rows = 5
 
+// Two columns for the frame, and three for each rod.
+pub const min_columns = 2 + 3 * rod_count
+
 // `pitch` is the columns for each rod, and is odd so that the rod can run through its middle.
 // `travel` is how many rows a bead slides.
 data Layout { left: Int, top: Int, pitch: Int, bead_rows: Int, travel: Int }
@@ -31,7 +34,7 @@ fn Layout.within(columns: Int, rows: Int) -> Layout? {
   pitch = if widest % 2 == 1 { widest } else { widest - 1 }
   rod_rows = rows - fixed_rows
   bead_rows = rod_rows * 2 / 13
-  if pitch < 3 or bead_rows < 1 { return none }
+  if columns < min_columns or bead_rows < 1 { return none }
 
   spare_rows = rod_rows - 5 * bead_rows
   left = (columns - 2 - pitch * rod_count) / 2

@@ -20,12 +20,9 @@ const slip_time = 900ms
 // This runs again after every key or timer, so the state changes only inside a handler.
 pub fn show(edit app: App) {
   heading(app.round)
-  ui.with_size((columns, _) => ui.row(height: :fill, gap: 1, () => {
+  ui.with_size((columns, rows) => ui.row(height: :fill, gap: 1, () => {
     ui.canvas((edit frame) => picture.draw(edit frame, scene(app), keys.for_rods))
-    ui.column(width: :fixed(max(28, columns / 4)), () => {
-      column_of_numbers(app.round.attempt)
-      trainer(app)
-    })
+    side_panel(column_of_numbers(app.round.attempt) + trainer(app), columns, rows)
   }))
 
   key_guide()
@@ -164,61 +161,86 @@ fn scene(app: App) -> Scene {
   Scene { beads, selected }
 }
 
+type Paragraph = List<Run>
+
+fn paragraph(text: Str, style: Style = Style {}) -> Paragraph { [Run { text, style }] }
+
+// `columns` and `rows` are the space that this shares with the abacus. If the words need more than
+// their usual width they take it, for as long as the abacus can still be drawn.
+fn side_panel(paragraphs: [Paragraph], columns: Size, rows: Size) {
+  var width = max(28, columns / 4)
+  while height(paragraphs, width) > rows and columns - 1 - width > picture.min_columns {
+    width += 1
+  }
+
+  ui.column(width: :fixed(width), () => {
+    ui.column(height: :fill, () => for runs in paragraphs { ui.styled_text(runs) })
+    if height(paragraphs, width) > rows { ui.label("Enlarge the window for more.", style: strong) }
+  })
+}
+
+fn height(paragraphs: [Paragraph], width: Size) -> Int {
+  paragraphs.sum(runs => tui.wrap(runs, width).size)
+}
+
 // The numbers are set out as on paper, with the digit that's being worked picked out.
-fn column_of_numbers(attempt: Attempt) {
+fn column_of_numbers(attempt: Attempt) -> List<Paragraph> {
   (terms, task) = (attempt.problem.terms, attempt.task())
   width = 1 + (terms.map(term => "{term.abs()}".size).max() else panic("a problem has no terms"))
+  var lines = List<Paragraph>()
   for position, term in terms {
     sign = if term < 0 { "−" } else if position > 0 { "+" } else { " " }
     digits = "{term.abs()}".pad_start(width)
     if task is some(current) and current.term == position {
       at = width - 1 - current.step.rod
-      ui.styled_text([
+      lines.push([
         Run { text: "▸ {sign}{digits[..at]}", style: strong },
         Run { text: digits[at..at + 1], style: Style { color: :cyan, bold: true, reverse: true } },
         Run { text: digits[at + 1..], style: strong },
       ])
     } else {
       is_done = task is some(current) and position < current.term
-      ui.label("  {sign}{digits}", style: Style { dim: is_done })
+      lines.push(paragraph("  {sign}{digits}", Style { dim: is_done }))
     }
   }
 
-  ui.label("  {"─".repeat(width + 1)}", style: muted)
+  lines.push(paragraph("  {"─".repeat(width + 1)}", muted))
   answer = if attempt.is_solved() { "{attempt.beads.value()}" } else { "" }
-  ui.label("  {answer.pad_start(width + 1)}", style: praise)
+  lines.push(paragraph("  {answer.pad_start(width + 1)}", praise))
+  lines
 }
 
-fn trainer(app: App) {
+fn trainer(app: App) -> List<Paragraph> {
   task = app.round.attempt.task() else {
-    ui.text("That's it: {app.round.attempt.beads.value()}.", style: praise)
-    if app.round.is_over() { ui.text("\n{coach.summary(app.round)}") }
-    return ui.text("\nPress Enter to go on.", style: strong)
+    var words: List<Paragraph> = [
+      paragraph("That's it: {app.round.attempt.beads.value()}.", praise),
+    ]
+    if app.round.is_over() { words.push(paragraph("\n{coach.summary(app.round)}")) }
+    return words + [paragraph("\nPress Enter to go on.", strong)]
   }
 
-  ui.text(coach.instruction(task.step), style: strong)
-  ui.label("")
-  match app.remark {
+  remark: List<Paragraph> = match app.remark {
     :new_problem => introduction(app.round)
     :judged(_, :step_goes_on | :step_done | :solved) => {
       is_halfway = app.remark is :judged(_, :step_goes_on)
-      ui.text(if is_halfway { "Good. Now the rest of it." } else { "Good." }, style: praise)
-      introduction(app.round)
+      good = paragraph(if is_halfway { "Good. Now the rest of it." } else { "Good." }, praise)
+      [good] + introduction(app.round)
     }
     :judged(move, :wrong(mistake)) => {
       correction = coach.correction(task.step, app.round.attempt.beads, move, mistake)
-      ui.text(correction, style: Style { color: :red, bold: true })
-      ui.text(coach.reason(task.step))
+      [paragraph(correction, Style { color: :red, bold: true }), paragraph(coach.reason(task.step))]
     }
-    :hint(move) => {
-      ui.text(coach.hint(move, app.selected), style: praise)
-      ui.text(coach.reason(task.step))
-    }
+    :hint(move) => [
+      paragraph(coach.hint(move, app.selected), praise),
+      paragraph(coach.reason(task.step)),
+    ]
   }
+
+  [paragraph(coach.instruction(task.step), strong), paragraph(" ")] + remark
 }
 
-fn introduction(current: Round) {
-  if current.is_on_example() { ui.text(coach.introduction(current.lesson())) }
+fn introduction(current: Round) -> List<Paragraph> {
+  if current.is_on_example() { [paragraph(coach.introduction(current.lesson()))] } else { [] }
 }
 
 fn lesson_menu(edit app: App, cursor: Lesson) {
