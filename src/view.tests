@@ -103,6 +103,12 @@ test "a wrong move is explained, shown for a moment and taken back" {
   expect scene(pupil.app).beads.value() == 0
 }
 
+test "a correction is still true once the pupil has picked the next rod for the carry" {
+  var pupil = Pupil()
+  pupil.app.begin(:add_with_ten)
+  expect pupil.sees(after: "83n").words().contains("The ones rod has only 1 unit bead to push up.")
+}
+
 test "a quick pupil needn't wait for a wrong move to be taken back" {
   var pupil = Pupil()
   first = pupil.app.round.attempt.problem.terms[0]
