@@ -61,6 +61,14 @@ test "each rod is called by its own name" {
   expect hint(plus(5, rod), rod) == "On the {name} rod, bring down the five. Press 5."
 }
 
+// A correction stays up while the pupil picks other rods, so it can't leave its rod unsaid.
+test "every correction names the rod of the wrong move, and no other" {
+  move = Move { rod: each(0..rod_count), direction: each(Direction.all), amount: 1 }
+  current = step_of(0, each(1, 1_000_000))
+  words = correction(current, current.before, move, each(Mistake.all)).lower_ascii()
+  expect rod_names.filter(name => words.contains("the {name} rod")) == [rod_names[move.rod]]
+}
+
 // Returns the amounts that these words say to slide, with a five bead and unit beads apart.
 fn amounts_named(text: Str) -> List<Int> {
   words = text.replace("−", "-").words().map(word => word.trim_chars(ascii_set("(),.:")))
