@@ -117,23 +117,27 @@ pub fn hint(move: Move, selected: Rod) -> Text {
   "On the {rod_name(move.rod)} rod, {action}. Press {pick}{keys.for_stroke(move)}."
 }
 
-// Says what was wrong with a move that was made on these beads.
+// Says what was wrong with a move that was made on these beads. It names the rod, since the pupil
+// may pick another while it's on the screen.
 pub fn correction(step: Step, beads: Abacus, move: Move, mistake: Mistake) -> Text {
   (name, is_adding) = (rod_name(move.rod), move.direction is :add)
   match mistake {
     :wrong_rod if move.rod < step.rod => "Not the {name} rod now: work from left to right."
     :wrong_rod => "The {name} rod doesn't change in this step."
     :rod_is_done => "The {name} rod is already right. The rest is on another rod."
-    :no_five => "The five bead is already {if is_adding { "down" } else { "up" }}."
+    :no_five =>
+      "The five bead on the {name} rod is already {if is_adding { "down" } else { "up" }}."
     :no_units => {
       at_bar = units(beads.digits[move.rod])
       (free, verb) = if is_adding { (4 - at_bar, "push up") } else { (at_bar, "pull down") }
-      "This rod has {if free == 0 { "no unit beads" } else { "only {unit_beads(free)}" }} to {verb}."
+      left = if free == 0 { "no unit beads" } else { "only {unit_beads(free)}" }
+      "The {name} rod has {left} to {verb}."
     }
-    :five_stays => "The five bead should stay where it is."
-    :units_stay => "The unit beads should stay where they are."
-    :units_wrong_way => "The unit beads go {if is_adding { "down" } else { "up" }} here."
-    :too_few_units => "Too few unit beads. Slide them all in one stroke."
-    :too_many_units => "Too many unit beads."
+    :five_stays => "The five bead on the {name} rod should stay where it is."
+    :units_stay => "The unit beads on the {name} rod should stay where they are."
+    :units_wrong_way =>
+      "The unit beads on the {name} rod go {if is_adding { "down" } else { "up" }} here."
+    :too_few_units => "Too few unit beads on the {name} rod. Slide them all in one stroke."
+    :too_many_units => "Too many unit beads on the {name} rod."
   }
 }

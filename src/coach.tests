@@ -29,16 +29,16 @@ fn correction_for(number: Int, change: Int, move: Move) -> Text {
 }
 
 test correction_for {
-  3, 4, plus(4)    => "This rod has only 1 unit bead to push up."
-  5, -1, minus(1)  => "This rod has no unit beads to pull down."
-  5, 5, plus(5)    => "The five bead is already down."
-  12, -5, minus(5) => "The five bead is already up."
-  3, 4, plus(1)    => "The unit beads go down here."
-  6, -3, minus(1)  => "The unit beads go up here."
-  1, 2, plus(5)    => "The five bead should stay where it is."
-  1, 5, plus(1)    => "The unit beads should stay where they are."
-  1, 3, plus(1)    => "Too few unit beads. Slide them all in one stroke."
-  0, 1, plus(2)    => "Too many unit beads."
+  3, 4, plus(4)    => "The ones rod has only 1 unit bead to push up."
+  5, -1, minus(1)  => "The ones rod has no unit beads to pull down."
+  5, 5, plus(5)    => "The five bead on the ones rod is already down."
+  12, -5, minus(5) => "The five bead on the ones rod is already up."
+  3, 4, plus(1)    => "The unit beads on the ones rod go down here."
+  6, -3, minus(1)  => "The unit beads on the ones rod go up here."
+  1, 2, plus(5)    => "The five bead on the ones rod should stay where it is."
+  1, 5, plus(1)    => "The unit beads on the ones rod should stay where they are."
+  1, 3, plus(1)    => "Too few unit beads on the ones rod. Slide them all in one stroke."
+  0, 1, plus(2)    => "Too many unit beads on the ones rod."
   3, 4, plus(1, 1) => "The tens rod doesn't change in this step."
   0, 20, plus(3)   => "Not the ones rod now: work from left to right."
 }
@@ -162,19 +162,25 @@ fn true_corrections(digit: Int, due: [Int], is_part_of_step: Bool, move: Move) -
       "The {name} rod is already right. The rest is on another rod.",
       is_part_of_step and due.is_empty(),
     ),
-    ("The five bead is already down.", move.amount >= 5 and is_adding and digit >= 5),
-    ("The five bead is already up.", move.amount >= 5 and not is_adding and digit < 5),
-    ("This rod has {left} to push up.", is_adding and slid > free),
-    ("This rod has {left} to pull down.", not is_adding and slid > free),
     (
-      "The five bead should stay where it is.",
+      "The five bead on the {name} rod is already down.",
+      move.amount >= 5 and is_adding and digit >= 5,
+    ),
+    (
+      "The five bead on the {name} rod is already up.",
+      move.amount >= 5 and not is_adding and digit < 5,
+    ),
+    ("The {name} rod has {left} to push up.", is_adding and slid > free),
+    ("The {name} rod has {left} to pull down.", not is_adding and slid > free),
+    (
+      "The five bead on the {name} rod should stay where it is.",
       move.amount >= 5 and not due.has(5) and not due.has(-5),
     ),
-    ("The unit beads should stay where they are.", slid > 0 and units_due == 0),
-    ("The unit beads go up here.", slid > 0 and not is_adding and units_due > 0),
-    ("The unit beads go down here.", slid > 0 and is_adding and units_due < 0),
-    ("Too few unit beads. Slide them all in one stroke.", 0 < slid < wanted),
-    ("Too many unit beads.", 0 < wanted < slid),
+    ("The unit beads on the {name} rod should stay where they are.", slid > 0 and units_due == 0),
+    ("The unit beads on the {name} rod go up here.", slid > 0 and not is_adding and units_due > 0),
+    ("The unit beads on the {name} rod go down here.", slid > 0 and is_adding and units_due < 0),
+    ("Too few unit beads on the {name} rod. Slide them all in one stroke.", 0 < slid < wanted),
+    ("Too many unit beads on the {name} rod.", 0 < wanted < slid),
   ]
   corrections.filter(((_, is_true)) => is_true).map(((words, _)) => words)
 }

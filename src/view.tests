@@ -94,12 +94,13 @@ test "a key with no meaning changes nothing" {
 
 test "a wrong move is explained, shown for a moment and taken back" {
   var pupil = Pupil()
-  screen = pupil.types("5")
-  expect screen.contains("The five bead should stay") and screen.contains("is a direct move")
+  correction = "The five bead on the ones rod should stay"
+  words = pupil.sees(after: "5").words()
+  expect words.contains(correction) and words.contains("is a direct move")
   expect scene(pupil.app).beads.value() == 5 and pupil.app.round.attempt.beads.value() == 0
 
   pupil.session.advance(slip_time)
-  expect pupil.types("").contains("The five bead should stay")
+  expect pupil.sees().words().contains(correction)
   expect scene(pupil.app).beads.value() == 0
 }
 

@@ -32,7 +32,7 @@ fn main() {
 
   // Pick the third lesson, and add four to three, with one wrong move on the way.
   terminal.add("\x1b[B\x1b[B\r34".bytes)
-  wait_for(terminal, edit screen, "This rod has only 1 unit")
+  wait_for(terminal, edit screen, "The ones rod has only 1 unit")
   terminal.add("5q".bytes)
   wait_for(terminal, edit screen, "That's it: 7.")
   terminal.add("\x1b".bytes)
