@@ -18,7 +18,12 @@ pub table Lesson     | title: Str                      | digits: Int | terms: In
   large_numbers      | "Large numbers"                 | 5           | 2          | true
 }
 
-pub fn Lesson.number(self) -> Int { Int(self) + 1 }
+pub fn Lesson.number(self) -> Int {
+  // The claims about what a lesson may set go by this number, so it has to be the lesson's place.
+  claim Lesson.all.get(result - 1) == self
+
+  Int(self) + 1
+}
 
 pub fn Lesson.next(self) -> Lesson? { Lesson.all.get(Int(self) + 1) }
 
