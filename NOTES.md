@@ -27,12 +27,13 @@
 - In a short window the abacus narrows when the trainer's words need the room. If they still don't
   fit, their last line asks for a larger window.
 - Every problem starts on a clear abacus, and the pupil sets its first number. No running total is
-  negative.
+  negative, no answer is zero, and no number is both added and taken away.
 - A carry onto a four, or a borrow from a five, counts as using ten and five together.
 - Hints put a complement before its carry, a borrow before its complement, and the half of a
   complement of five that adds before the half that takes away. A rod that's half done comes first.
 - A lesson opens with a fixed example, and its last three problems are larger. Except in the two
   review lessons at the end, every problem uses the lesson's own technique.
+- The other problems are made up afresh in each sitting, and none comes twice in one run of a lesson.
 - A lesson that isn't passed is offered again, but every lesson can be picked at any time. Picking
   one starts it afresh.
 - Nothing is saved. The ticks for passed lessons last until the program ends.

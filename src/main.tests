@@ -61,3 +61,18 @@ test "a key does nothing while Alt is held, whether or not the list is open" {
   expect sitting.remark is :judged(_, :step_done)
   expect sitting.menu == if is_listing { :unit_beads } else { none }
 }
+
+test "each sitting makes up problems of its own" {
+  run_as_written()
+  var drawn = Set<List<u8>>()
+  for _ in 0..8 {
+    // These keys solve the fixed example, and go on to the first problem that's made up.
+    start = Stdout.out.size
+    Stdin.after(1s, "13w\r")
+    Stdin.after(2s, "\x03")
+    _ = main()
+    drawn.add(copy Stdout.out[start..])
+  }
+
+  expect drawn.size > 1
+}

@@ -20,3 +20,14 @@ test "a problem is found from any seed" (seed: Int, chosen: Lesson, level: Level
   var rng = random.new(seed)
   expect make_up(edit rng, chosen, level).terms.size >= 2
 }
+
+test "no answer is zero, and no number is both added and taken away" (
+  seed: Int,
+  chosen: Lesson,
+  level: Level,
+) {
+  var rng = random.new(seed)
+  terms = make_up(edit rng, chosen, level).terms
+  added = Set.of(terms.filter(term => term > 0))
+  expect terms.sum() > 0 and not terms.any(term => term < 0 and added.has(term.abs()))
+}
