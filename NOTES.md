@@ -7,6 +7,10 @@
 - **May a number be worked from the right?** The spec doesn't say. The trainer asks for left to
   right, as soroban schools do. The order decides which techniques a problem needs, so lessons
   could not keep their promise without a fixed one.
+- **Which beads count while a wrong move is still shown in red?** The next move is judged as if the
+  wrong one were already taken back, so a quick pupil needn't wait. But one who undoes it by hand
+  makes a new move: in 3 + 4, `1` and at once `q` passes as half of the complement, and the rod goes
+  from 4 to 2. The alternative is to ignore moves until the red beads are back.
 
 ## Rules that must always hold
 1. If the trainer passes all my moves, the beads end up showing the right answer.
@@ -33,7 +37,7 @@
   complement of five that adds before the half that takes away. A rod that's half done comes first.
 - A lesson opens with a fixed example, and its last three problems are larger. Except in the two
   review lessons at the end, every problem uses the lesson's own technique.
-- The other problems are made up afresh in each sitting, and none comes twice in one run of a lesson.
+- The other problems are made up afresh in each sitting, and a lesson's six are all different.
 - A lesson that isn't passed is offered again, but every lesson can be picked at any time. Picking
   one starts it afresh.
 - Nothing is saved. The ticks for passed lessons last until the program ends.

@@ -58,8 +58,10 @@ proved that this check is right, and that no problem gets past it.
   colors. At 80 by 24, a model pupil passes every lesson from the drawn cells alone.
 - That the trainer's words are true of the beads: the names of the rods, the reason for a step, the
   corrections and the hints. Of the introductions, only the keys and the examples are tested.
-- That keys reach the trainer, the arrows, the list of lessons, and the timer that takes a wrong
-  move back.
+- That the words fit at 80 by 24, and that in five smaller or shorter windows they're shown whole
+  or ask for more room.
+- That keys reach the trainer, and do nothing with Alt. The arrows, the list of lessons, and the
+  timer that takes a wrong move back.
 - That a fresh problem is always found, the pass mark and the pacing of lessons.
 
 ## Where things are
