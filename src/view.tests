@@ -449,3 +449,77 @@ test "each wrong move stays on the rods for just under a second" {
   pupil.session.advance(199ms)
   expect pupil.sees().beads() == 0
 }
+
+fn Pupil.in_lesson(number: Int) -> Pupil {
+  var pupil = Pupil()
+  _ = pupil.types(escape + down.repeat(number - 1) + "\r")
+  pupil
+}
+
+// The beads show this number, none of them is red, and the trainer says these words.
+fn expect_at_rest(seen: Screen, beads: Int, words: Str) {
+  expect seen.beads() == beads and seen.worth_in(red) == 0
+  expect seen.words().contains(words)
+}
+
+test "pushing a red bead back isn't half of a complement, and the mistake still counts" {
+  var pupil = Pupil.in_lesson(3)
+  expect pupil.sees(after: "31").beads() == 4
+  expect_at_rest(pupil.sees(after: "q"), 3, "The unit beads on the ones rod go down here.")
+
+  solved = pupil.sees(after: "5q")
+  expect_at_rest(solved, 7, "That's it: 7.")
+  expect solved.heading().contains("○") and not solved.heading().contains("●")
+}
+
+test "pushing red beads back isn't a second mistake" {
+  var pupil = Pupil.in_lesson(1)
+  expect pupil.sees(after: "12").beads() == 3
+  expect_at_rest(pupil.sees(after: "w"), 1, "Too few unit beads on the ones rod.")
+  expect_at_rest(pupil.sees(after: "3"), 4, "Good.")
+}
+
+test "even the right key only takes red beads back, and passes the second time" {
+  var pupil = Pupil.in_lesson(3)
+  seen = pupil.sees(after: "315")
+  expect_at_rest(seen, 3, "The unit beads on the ones rod go down here.")
+  expect not seen.words().contains("Good.")
+  expect_at_rest(pupil.sees(after: "5"), 8, "Good. Now the rest of it.")
+}
+
+test "after a wrong key that slid nothing, the next move is judged at once" {
+  var pupil = Pupil.in_lesson(3)
+  expect_at_rest(pupil.sees(after: "34"), 3, "The ones rod has only 1 unit bead to push up.")
+  expect_at_rest(pupil.sees(after: "5"), 8, "Good. Now the rest of it.")
+}
+
+test "once red beads have gone back by themselves, the next move is judged" {
+  var pupil = Pupil.in_lesson(3)
+  _ = pupil.types("31")
+  pupil.session.advance(1s)
+  expect pupil.sees().beads() == 3
+  expect_at_rest(pupil.sees(after: "q"), 2, "Good. Now the rest of it.")
+}
+
+test "taking red beads back keeps the half of a complement that's done" {
+  var pupil = Pupil.in_lesson(3)
+  expect pupil.sees(after: "35t").beads() == 3
+  correction = "The five bead on the ones rod should stay where it is."
+  expect_at_rest(pupil.sees(after: "5"), 8, correction)
+  expect_at_rest(pupil.sees(after: "q"), 7, "That's it: 7.")
+}
+
+test "a key takes red beads back whichever rod is picked" {
+  var pupil = Pupil.in_lesson(5)
+  expect pupil.sees(after: "8e").beads() == 5
+  seen = pupil.sees(after: "n1")
+  expect_at_rest(seen, 8, "Too many unit beads on the ones rod.")
+  expect seen.picked_rods() == [1]
+  expect_at_rest(pupil.sees(after: "1"), 18, "Good. Now the rest of it.")
+  expect_at_rest(pupil.sees(after: "mu"), 11, "That's it: 11.")
+}
+
+test "a hint takes red beads back, so the next move is judged" {
+  var pupil = Pupil.in_lesson(3)
+  expect_at_rest(pupil.sees(after: "31h5"), 8, "Good. Now the rest of it.")
+}
