@@ -33,6 +33,14 @@ pub fn slides_in(move: Move) -> List<Slide> {
   stroke(move.rod, if move.direction is :add { move.amount } else { -move.amount })
 }
 
+// Returns what the move adds to `number`, which is nothing if the rod doesn't have the beads.
+pub fn change_made(number: Int, move: Move) -> Int {
+  change = if move.direction is :add { move.amount } else { -move.amount }
+  digit = digit_of(number, move.rod)
+  has_beads = 0 <= digit % 5 + change % 5 <= 4 and 0 <= digit / 5 + change / 5 <= 1
+  if has_beads { change * 10.pow(move.rod) } else { 0 }
+}
+
 pub fn Slide.move(self) -> Move {
   Move { rod: @rod, direction: if @change > 0 { :add } else { :subtract }, amount: @change.abs() }
 }

@@ -5,6 +5,7 @@ import ./abacus { Direction, Move, Rod }
 import ./app { App }
 import ./attempt { Attempt }
 import ./coach
+import ./judge
 import ./keys
 import ./lesson { Lesson }
 import ./picture { Highlight, Scene }
@@ -42,6 +43,9 @@ fn press(edit app: App, key: Key) -> Bool {
   claim if stroke_for(key, old app.selected) is some(move) { app.answers(old app, move) }
   claim if rod_for(key) is some(rod) { app.selected == rod }
   claim if key is :char('h') { app.round.attempt.is_solved() or app.remark is :hint(_) }
+
+  // Whatever the key, a move is only ever judged on the beads that were drawn when it was pressed.
+  claim before judge.mistake(_, judged, _) { judged == scene(old app).beads }
 
   // No other key touches the pupil's work, except to go on once the problem is solved.
   claim stroke_for(key, old app.selected) is not none

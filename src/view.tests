@@ -393,10 +393,7 @@ fn Pupil.slips(edit self, edit rng: Rng, total: Int, due: [Slide]) {
   if textbook.slides_in(move).all(slide => due.has(slide)) { return }
 
   // A move that asks for beads which the rod doesn't have can't be shown.
-  change = if move.direction is :add { move.amount } else { -move.amount }
-  digit = textbook.digit_of(total, rod)
-  has_beads = 0 <= digit % 5 + change % 5 <= 4 and 0 <= digit / 5 + change / 5 <= 1
-  slipped = if has_beads { change * 10.pow(rod) } else { 0 }
+  slipped = textbook.change_made(total, move)
   seen = @sees(after: keys_for(move))
   expect seen.beads() == total + slipped and seen.worth_in(red) == slipped.abs()
 
@@ -522,4 +519,53 @@ test "a key takes red beads back whichever rod is picked" {
 test "a hint takes red beads back, so the next move is judged" {
   var pupil = Pupil.in_lesson(3)
   expect_at_rest(pupil.sees(after: "31h5"), 8, "Good. Now the rest of it.")
+}
+
+// Makes a move, and checks it against nothing but the screen that the pupil was looking at. `work`
+// is what the beads last showed with none of them red.
+fn Pupil.slides_what_it_sees(edit self, move: Move, work: Int) {
+  before = @sees()
+  after = @sees(after: keys_for(move))
+  expect after.picked_rods() == [move.rod]
+  if before.worth_in(red) > 0 {
+    expect after.beads() == work and after.worth_in(red) == 0
+    expect after.words() == before.words() and after.heading() == before.heading()
+  } else {
+    expect after.beads() == before.beads() + textbook.change_made(before.beads(), move)
+    expect @app.remark is :judged(made, _) and made == move
+  }
+}
+
+type Choice = any_move(Move) | right_move | pick(Rod) | hint | glance_at_list | wait
+
+test "keys act on the beads that are drawn, and no way of taking a move back loses work" (
+  lesson: Lesson,
+  choices: List<Choice>,
+) {
+  var pupil = Pupil.in_lesson(lesson.number()), work = 0
+  for choice in choices {
+    before = pupil.sees()
+    if before.answer() is not none { return }
+    if before.worth_in(red) == 0 { work = before.beads() }
+
+    match choice {
+      :any_move(move) => pupil.slides_what_it_sees(move, work)
+      :right_move =>
+        pupil.slides_what_it_sees(pupil.app.round.attempt.hint() else panic("no hint"), work)
+      :pick(rod) => expect_same_beads(before, pupil.sees(after: "mnbvcxz"[rod..rod + 1]))
+      :glance_at_list => {
+        expect pupil.types(escape).contains("Large numbers")
+        expect_same_beads(before, pupil.sees(after: escape))
+      }
+      :hint => expect_at_rest(pupil.sees(after: "h"), work, "Press ")
+      :wait => {
+        pupil.session.advance(1s)
+        expect_at_rest(pupil.sees(), work, before.words())
+      }
+    }
+  }
+}
+
+fn expect_same_beads(before: Screen, after: Screen) {
+  expect after.beads() == before.beads() and after.worth_in(red) == before.worth_in(red)
 }
