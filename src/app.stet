@@ -15,7 +15,7 @@ pub type App {
   pub readonly selected: Rod = 0,
   pub readonly remark: Remark = :new_problem,
   pub readonly wrong_moves: Size = 0,
-  // A wrong move that's shown for a moment before it's taken back. The attempt never includes it.
+  // A wrong move whose beads are shown in red until it's taken back. The attempt never includes it.
   pub readonly slip: Move? = none,
   pub readonly passed: Set<Lesson> = Set(),
   // The lesson under the cursor, while the list of lessons is open.
@@ -31,6 +31,8 @@ pub type App {
   claim if @slip is some(move) {
     @remark is :judged(explained, :wrong(_)) and explained == move
   }
+  // A key that asked for beads which the rod doesn't have leaves nothing to take back.
+  claim if @slip is some(move) { @round.attempt.beads.after(move) is not none }
 
 pub fn App.new(seed: Int) -> App { App { rng: random.new(seed), round: Round.new(:unit_beads) } }
 
@@ -52,28 +54,31 @@ pub fn App.select(edit self, rod: Int) {
   if Rod.of(rod) is some(found) { @selected = found }
 }
 
-// The move has been made if it was right. If it was wrong, it's explained and shown as a slip, and
-// the work is as it was. Once the problem is solved, a move does nothing to it.
+// If a slip was showing, it has been taken back and nothing else has changed. Otherwise the move
+// has been made if it was right. If it was wrong, it's explained, any beads that it slid are shown
+// as a slip, and the work is as it was. Once the problem is solved, a move does nothing to it.
 pub spec fn App.answers(self, before: App, move: Move) -> Bool {
+  if before.slip is not none { return identical(self, App { ..before, slip: none }) }
   work = before.round.attempt
   is_wrong = not work.is_solved() and not work.calls_for(move)
   @round.attempt.follows(work, move)
     and @selected == before.selected
     and (@remark is :judged(_, :wrong(_))) == is_wrong
-    and if is_wrong { @slip == move } else { @slip is none }
+    and if is_wrong and work.beads.after(move) is not none { @slip == move } else { @slip is none }
 }
 
 pub fn App.slide(edit self, direction: Direction, amount: Amount) {
   claim @answers(old self, Move { rod: old @selected, direction, amount })
 
+  // The pupil is looking at the slip's beads, and a move would be judged on other ones.
+  if @slip is not none { return @take_back() }
   if @round.attempt.is_solved() { return }
   move = Move { rod: @selected, direction, amount }
   verdict = @round.play(move)
   @remark = :judged(move, verdict)
-  @slip = none
   if verdict is :wrong(_) {
     @wrong_moves += 1
-    @slip = move
+    if @round.attempt.beads.after(move) is not none { @slip = move }
   }
 
   if @round.is_passed() { @passed.add(@round.lesson()) }

@@ -141,6 +141,7 @@ fn scene(app: App) -> Scene {
 
   // Beads are marked as wrong exactly if they're out of place, with where they'll go back to.
   claim (result.highlight?.tone == :wrong) == (result.beads != work)
+  claim (result.highlight?.tone == :wrong) == (app.slip is not none)
   claim if result.highlight is some(mark) and mark.tone is :wrong {
     result.beads.digits.with_item_at(mark.rod, mark.other) == work.digits
   }

@@ -110,10 +110,13 @@ test "a correction is still true once the pupil has picked the next rod for the 
   expect pupil.sees(after: "83n").words().contains("The ones rod has only 1 unit bead to push up.")
 }
 
-test "a quick pupil needn't wait for a wrong move to be taken back" {
+test "a quick pupil can take a wrong move back with any bead key, and needn't wait" {
   var pupil = Pupil()
   first = pupil.app.round.attempt.problem.terms[0]
-  expect pupil.types("5{first}").contains("Good.")
+  words = pupil.sees(after: "5").words()
+  move = Move { rod: each(0..7), direction: each(Direction.all), amount: each(1..=9) }
+  expect_at_rest(pupil.sees(after: keys_for(move)), 0, words)
+  expect pupil.types("m{first}").contains("Good.")
   expect scene(pupil.app).beads.value() == first
 }
 
@@ -402,9 +405,14 @@ fn Pupil.slips(edit self, edit rng: Rng, total: Int, due: [Slide]) {
   correction = coach.correction(step, showing(total), move, mistake)
   expect seen.words() == "{coach.instruction(step)} {correction} {coach.reason(step)}"
 
-  // Half of the time, the pupil carries on without waiting.
-  if rng.chance(0.5) { return }
-  @session.advance(1s)
+  // Half of the time the pupil doesn't wait, and pushes any red beads back by hand.
+  if rng.chance(0.5) {
+    if slipped == 0 { return }
+    _ = @makes(Move { ..move, direction: move.direction.opposite() })
+  } else {
+    @session.advance(1s)
+  }
+
   later = @sees()
   expect later.beads() == total and later.worth_in(red) == 0 and later.words() == seen.words()
 }
@@ -440,7 +448,7 @@ test "each wrong move stays on the rods for just under a second" {
   _ = pupil.types("5")
   pupil.session.advance(800ms)
   expect pupil.sees().beads() == 5
-  expect pupil.sees(after: "3").beads() == 3
+  expect pupil.sees(after: "t3").beads() == 3
   pupil.session.advance(800ms)
   expect pupil.sees().beads() == 3
   pupil.session.advance(199ms)

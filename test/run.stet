@@ -30,9 +30,12 @@ fn main() {
   terminal.add("\x1b".bytes)
   wait_for(terminal, edit screen, "Large numbers")
 
-  // Pick the third lesson, and add four to three, with one wrong move on the way.
+  // Pick the third lesson, and add four to three, with two wrong moves on the way. The first slides
+  // nothing, and the second is pushed back by hand.
   terminal.add("\x1b[B\x1b[B\r34".bytes)
   wait_for(terminal, edit screen, "The ones rod has only 1 unit")
+  terminal.add("1q".bytes)
+  wait_for(terminal, edit screen, "The unit beads on the ones")
   terminal.add("5q".bytes)
   wait_for(terminal, edit screen, "That's it: 7.")
   terminal.add("\x1b".bytes)
