@@ -20,6 +20,9 @@ It looks best in a terminal of at least 80 by 24, with UTF-8 and 256 colors.
 To add four to three, press Esc, pick lesson 3 and type `3`. Then type `5` `q` to bring down the five
 and take away one, or `q` `5`.
 
+The beads of a wrong move turn red, and go back after a moment. To put them back sooner, press any
+key that slides beads. That key does nothing else.
+
 Twelve lessons climb from direct moves through complements of five, of ten and of both, to carries
 that run into a nine, borrows from a zero and mixed sums. Each has six problems. Solve four with no
 wrong move and no hint, and the next lesson follows.
@@ -35,7 +38,9 @@ wrong move and no hint, and the next lesson follows.
 - Both halves of a complement of five or of ten pass in either order. Where a digit takes more
   moves, making one right move never spoils a right move of other beads.
 - Each letter and digit in the first three rows of keys above picks that rod, or has that move
-  judged on the picked rod. No other key changes the work on an unsolved problem.
+  judged on the picked rod. But while beads are marked as wrong, a key that slides beads takes them
+  back and changes nothing else. No other key changes the work on an unsolved problem.
+- A move is only ever judged on the beads that go to be drawn just before its key is handled.
 - A wrong move changes nothing in the pupil's work, and the trainer has a mistake to explain, found
   on the beads as they stand. The beads that go to be drawn are the pupil's own, except while that
   move is shown, when those it slid are marked. Taking it back leaves the work as it was.
@@ -61,7 +66,8 @@ proved that this check is right, and that no problem gets past it.
 - That the words fit at 80 by 24, and that in five smaller or shorter windows they're shown whole
   or ask for more room.
 - That keys reach the trainer, and do nothing with Alt. The arrows, the list of lessons, and the
-  timer that takes a wrong move back.
+  timer that takes a wrong move back. That red beads stay while a rod is picked or the list is
+  opened, and that a key acts on the beads in the drawn cells.
 - That a fresh problem is always found, the pass mark and the pacing of lessons.
 
 ## Where things are
