@@ -1,9 +1,7 @@
 # Notes
 
 ## Open questions about the spec
-- **Should moves count in a window that's too small to draw the abacus?** It then asks for a larger
-  window and shows no beads, so rule 7 would have moves ignored, but rule 6 has a hint's move pass.
-  Rule 6 is kept: moves are judged on the beads that a larger window would show.
+None.
 
 ## Rules that must always hold
 1. If the trainer passes all my moves, the beads end up showing the right answer.
@@ -12,8 +10,14 @@
 3. I can do the two halves of a complement in either order.
 4. A lesson never sets me a problem that needs a technique from a later lesson.
 5. A wrong move is explained and taken back. However it's taken back, I lose none of my work.
-6. I'm never stuck: until the problem is solved there's a hint, and the move it shows passes.
+6. I'm never stuck while the abacus is drawn: until the problem is solved there's a hint, and the
+   move it shows passes.
 7. A move of mine is only ever judged on the beads that I see on the rods when I press its key.
+8. Only my own wrong move or hint makes a skill weak, and only the skill that the beads called for.
+9. A drill's problem always uses the skill that it names, and no technique from a later lesson than
+   that skill's.
+10. However the program stops, my record opens next time, lacking at most the last change if saves
+    were working.
 
 ## Other rules
 - The moves for one digit pass in any order, even where a half of a complement takes several, as in
@@ -34,6 +38,7 @@
   slow link or a stalled machine holds up until red beads are due back is judged as a move.
 - In a short window the abacus narrows when the trainer's words need the room. If they still don't
   fit, their last line asks for a larger window.
+- While the window is too small to draw the abacus, bead keys and the hint key do nothing.
 - Every problem starts on a clear abacus, and the pupil sets its first number. No running total is
   negative, no answer is zero, and no number is both added and taken away.
 - A carry onto a four, or a borrow from a five, counts as using ten and five together.
@@ -44,4 +49,30 @@
 - The other problems are made up afresh in each sitting, and a lesson's six are all different.
 - A lesson that isn't passed is offered again, but every lesson can be picked at any time. Picking
   one starts it afresh.
-- Nothing is saved. The ticks for passed lessons last until the program ends.
+
+### Skills and drills
+- A skill is a signed digit with the lesson that teaches the technique which its beads call for,
+  wherever it comes up. Lessons 1 to 10 have 80.
+- Each digit of a problem counts once: as a miss at its first wrong move or hint, or as clean when
+  it's finished with neither.
+- A skill is unmet until it has counted, weak from any miss until three cleans in a row, and
+  otherwise sound.
+- The report shows each skill's state by lesson, and the total in each state. It fits 80 by 24, needs
+  no color and leaves the work in hand alone.
+- Skills wait in line: first the weak ones, from the one last counted longest ago, and then the unmet
+  ones of passed lessons, by lesson, +1 to +9 and then −1 to −9.
+- A drill has up to six different problems and no example. Each is made up when it's set, for the
+  skill then first in line, which the heading names, and has two to four numbers.
+- A drill ends early if the line is empty when a problem is solved. The trainer then gives the score
+  and how many skills wait, and going on begins the pupil's lesson afresh. A drill passes no lesson.
+- With an empty line, `d` only says that there's nothing to drill.
+
+### The record
+- It holds the ticks, all that's known of skills, and the pupil's lesson: the one last begun, or the
+  next once that round is passed (12 stays 12). A sitting opens on that lesson's first problem.
+- Each change is saved at once. A missing or empty file starts a new record.
+- The program refuses to start if the file can't be read, isn't a whole record or is in use by
+  another sitting, or if there's neither a home folder nor `--record`. It says why in one line on
+  standard error, exits with 1, and leaves the file as it was.
+- If a save fails, practice goes on, and the screen says that progress isn't saved until a later
+  save works.
