@@ -41,6 +41,9 @@ fn Layout.within(columns: Int, rows: Int) -> Layout? {
   Layout { left, top: spare_rows % 2, pitch, bead_rows, travel: spare_rows / 2 }
 }
 
+// Returns whether the abacus can be drawn in this much space.
+pub fn fits(columns: Int, rows: Int) -> Bool { Layout.within(columns, rows) is not none }
+
 fn Layout.bar(self) -> Int { @top + 1 + @bead_rows + @travel }
 
 fn Layout.bottom(self) -> Int { @bar() + 1 + 4 * @bead_rows + @travel }

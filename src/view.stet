@@ -21,9 +21,13 @@ const slip_time = 900ms
 // This runs again after every key or timer, so the state changes only inside a handler.
 pub fn show(edit app: App) {
   heading(app.round)
+  var sees_beads = false
   ui.with_size((columns, rows) => ui.row(height: :fill, gap: 1, () => {
+    words = column_of_numbers(app.round.attempt) + trainer(app)
+    width = panel_width(words, columns, rows)
+    sees_beads = picture.fits(columns - 1 - width, rows)
     ui.canvas((edit frame) => picture.draw(edit frame, scene(app), keys.for_rods))
-    side_panel(column_of_numbers(app.round.attempt) + trainer(app), columns, rows)
+    side_panel(words, width, rows)
   }))
 
   key_guide()
@@ -31,7 +35,7 @@ pub fn show(edit app: App) {
   if app.menu is some(cursor) {
     lesson_menu(edit app, cursor)
   } else {
-    ui.intercept_keys(event => event is :key(key, :plain) and press(edit app, key))
+    ui.intercept_keys(event => event is :key(key, :plain) and press(edit app, key, sees_beads))
   }
 
   // The timer is named after the count, so that each wrong move gets its full time.
@@ -39,10 +43,20 @@ pub fn show(edit app: App) {
 }
 
 // Returns whether the key means anything.
-fn press(edit app: App, key: Key) -> Bool {
-  claim if stroke_for(key, old app.selected) is some(move) { app.answers(old app, move) }
+fn press(edit app: App, key: Key, sees_beads: Bool) -> Bool {
+  claim if sees_beads and stroke_for(key, old app.selected) is some(move) {
+    app.answers(old app, move)
+  }
+
   claim if rod_for(key) is some(rod) { app.selected == rod }
-  claim if key is :char('h') { app.round.attempt.is_solved() or app.remark is :hint(_) }
+  claim if sees_beads and key is :char('h') {
+    app.round.attempt.is_solved() or app.remark is :hint(_)
+  }
+
+  // While the abacus isn't drawn, the keys for beads and for a hint do nothing.
+  claim if not sees_beads and (stroke_for(key, old app.selected) is not none or is_for_hint(key)) {
+    identical(app, old app)
+  }
 
   // Whatever the key, a move is only ever judged on the beads that were drawn when it was pressed.
   claim before judge.mistake(_, judged, _) { judged == scene(old app).beads }
@@ -56,16 +70,18 @@ fn press(edit app: App, key: Key) -> Bool {
     :left => app.select(app.selected + 1)
     :right => app.select(app.selected - 1)
     :enter | :char(' ') => app.go_on()
-    :char('h' | 'H' | '?') => app.ask_for_hint()
+    :char('h' | 'H' | '?') => if sees_beads { app.ask_for_hint() }
     :escape => app.menu = app.round.lesson()
-    :char(letter) => return press_letter(edit app, letter.lower_ascii())
+    :char(letter) => return press_letter(edit app, letter.lower_ascii(), sees_beads)
     else => return false
   }
 
   true
 }
 
-// These two give the keys as README.md does. They mustn't use the program's own table.
+// These three give the keys as README.md does. They mustn't use the program's own table.
+
+spec fn is_for_hint(key: Key) -> Bool { key is :char('h' | 'H' | '?') }
 
 spec fn stroke_for(key: Key, rod: Rod) -> Move? {
   :char(letter) = key else return none
@@ -100,7 +116,7 @@ spec fn rod_for(key: Key) -> Rod? {
   }
 }
 
-fn press_letter(edit app: App, letter: Char) -> Bool {
+fn press_letter(edit app: App, letter: Char, sees_beads: Bool) -> Bool {
   if keys.for_rods.find(letter) is some(rod) {
     app.select(rod)
     return true
@@ -108,7 +124,7 @@ fn press_letter(edit app: App, letter: Char) -> Bool {
 
   for direction in Direction.all {
     if keys.for_amounts(direction).find(letter) is some(position) {
-      app.slide(direction, position + 1)
+      if sees_beads { app.slide(direction, position + 1) }
       return true
     }
   }
@@ -170,14 +186,18 @@ type Paragraph = List<Run>
 
 fn paragraph(text: Str, style: Style = Style {}) -> Paragraph { [Run { text, style }] }
 
-// `columns` and `rows` are the space that this shares with the abacus. If the words need more than
+// `columns` and `rows` are the space that the words share with the abacus. If they need more than
 // their usual width they take it, for as long as the abacus can still be drawn.
-fn side_panel(paragraphs: [Paragraph], columns: Size, rows: Size) {
+fn panel_width(paragraphs: [Paragraph], columns: Size, rows: Size) -> Size {
   var width = max(28, columns / 4)
   while height(paragraphs, width) > rows and columns - 1 - width > picture.min_columns {
     width += 1
   }
 
+  width
+}
+
+fn side_panel(paragraphs: [Paragraph], width: Size, rows: Size) {
   ui.column(width: :fixed(width), () => {
     ui.column(height: :fill, () => for runs in paragraphs { ui.styled_text(runs) })
     if height(paragraphs, width) > rows { ui.label("Enlarge the window for more.", style: strong) }

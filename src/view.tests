@@ -290,8 +290,21 @@ test "no keys or window size can break the trainer" (lesson: Lesson, actions: Li
   }
 
   if pupil.app.menu is not none { _ = pupil.types(escape) }
+  if not pupil.types("").contains("▼") { pupil.session.resize((80, 24)) }
   _ = pupil.solves()
   expect scene(pupil.app).beads.value() == pupil.app.round.attempt.problem.terms.sum()
+}
+
+test "bead keys and hints work in just those windows that draw the abacus" {
+  size = (each(0, 20, 45, 51, 52, 53, 80, 200), each(0, 3, 14, 15, 24))
+  var pupil = Pupil()
+  before = pupil.types("1")
+  pupil.session.resize(size)
+  is_drawn = pupil.types(each("2", "3", "q", "h", "?")).contains("▼")
+  expect is_drawn == (size.0 >= 52 and size.1 >= 15)
+
+  pupil.session.resize((80, 24))
+  expect (pupil.types("") != before) == is_drawn
 }
 
 test "a narrow window still lists every key" {
