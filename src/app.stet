@@ -4,20 +4,22 @@ import ./abacus { Amount, Direction, Move, Rod }
 import ./attempt { Verdict }
 import ./judge
 import ./lesson { Lesson }
+import ./record { Record }
 import ./round { Round }
+import ./skill { Skill }
 
 // What the trainer last had to say.
 pub type Remark = new_problem | judged(Move, Verdict) | hint(Move)
 
 pub type App {
   rng: Rng,
+  pub readonly record: Record,
   pub readonly round: Round,
   pub readonly selected: Rod = 0,
   pub readonly remark: Remark = :new_problem,
   pub readonly wrong_moves: Size = 0,
   // A wrong move whose beads are shown in red until it's taken back. The attempt never includes it.
   pub readonly slip: Move? = none,
-  pub readonly passed: Set<Lesson> = Set(),
   // The lesson under the cursor, while the list of lessons is open.
   pub menu: Lesson? = none,
 }
@@ -34,11 +36,15 @@ pub type App {
   // A key that asked for beads which the rod doesn't have leaves nothing to take back.
   claim if @slip is some(move) { @round.attempt.beads.after(move) is not none }
 
-pub fn App.new(seed: Int) -> App { App { rng: random.new(seed), round: Round.new(:unit_beads) } }
+pub fn App.new(seed: Int, take record: Record) -> App {
+  App { rng: random.new(seed), round: Round.new(record.lesson), record }
+}
 
 pub fn App.begin(edit self, lesson: Lesson) {
   claim @round.lesson() == lesson and @round.attempt.is_untouched() and @slip is none
+  claim @record.lesson == lesson
 
+  @record.begin(lesson)
   @round = Round.new(lesson)
   @selected = 0
   @remark = :new_problem
@@ -72,8 +78,9 @@ pub fn App.slide(edit self, direction: Direction, amount: Amount) {
 
   // The pupil is looking at the slip's beads, and a move would be judged on other ones.
   if @slip is not none { return @take_back() }
-  if @round.attempt.is_solved() { return }
+  task = @round.attempt.task() else return
   move = Move { rod: @selected, direction, amount }
+  has_counted = @round.is_digit_missed
   verdict = @round.play(move)
   @remark = :judged(move, verdict)
   if verdict is :wrong(_) {
@@ -81,12 +88,20 @@ pub fn App.slide(edit self, direction: Direction, amount: Amount) {
     if @round.attempt.beads.after(move) is not none { @slip = move }
   }
 
-  if @round.is_passed() { @passed.add(@round.lesson()) }
+  if not has_counted and verdict is not :step_goes_on {
+    @record.count(Skill.for_step(task.step), if verdict is :wrong(_) { :miss } else { :clean })
+  }
+
+  if @round.is_passed() { @record.pass(@round.lesson()) }
 }
 
 pub fn App.ask_for_hint(edit self) {
   claim @round.attempt == old @round.attempt
   claim @round.attempt.is_solved() or @remark is :hint(_)
+
+  if not @round.is_digit_missed and @round.attempt.task() is some(task) {
+    @record.count(Skill.for_step(task.step), :miss)
+  }
 
   move = @round.take_hint() else return
   @remark = :hint(move)

@@ -1,7 +1,9 @@
 // Short ways to write beads and moves in tests.
 import ./abacus { Abacus, Amount, Direction, Move, Rod }
 import ./attempt { Attempt }
+import ./lesson { Lesson }
 import ./problem { Problem, Term }
+import ./skill { Skill }
 import ./step { Step }
 
 pub fn showing(number: Int) -> Abacus {
@@ -23,4 +25,8 @@ pub fn step_of(number: Int, change: Int) -> Step {
 
 pub fn attempt_at(terms: [Term]) -> Attempt {
   Attempt.new(Problem.of(:long_sums, terms) else panic("it isn't a problem"))
+}
+
+pub fn skill_of(lesson_number: Int, digit: Int) -> Skill {
+  Skill { lesson: Lesson.all[lesson_number - 1], digit }
 }

@@ -7,6 +7,7 @@ import screen_io { ScreenIo }
 import terminal
 import extra/term_ui as ui
 import ./app { App }
+import ./record { Record }
 import ./view
 
 // Practice on a Japanese abacus, with a trainer that checks each move.
@@ -33,7 +34,7 @@ fn run_on_screen(edit app: App) -> ui.Ending {
 
 fn main() -> u8 {
   _ = cli.read<Options>("soroban") catch e { return cli.report(e) }
-  var app = App.new(Random.below(Int.max_value()))
+  var app = App.new(Random.below(Int.max_value()), Record.new())
   ending = run_on_screen(edit app) catch e {
     return io.report(1, "soroban: can't use the terminal: {e}")
   }

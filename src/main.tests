@@ -43,7 +43,7 @@ fn after_pressing(keys: [Text]) -> App {
   run_as_written()
   for position, key in keys { Stdin.after(1s * (position + 1), key) }
   Stdin.after(1s * (keys.size + 1), "\x03")
-  var sitting = App.new(1)
+  var sitting = App.new(1, Record.new())
   expect run_on_screen(edit sitting) is :interrupted
   sitting
 }

@@ -18,6 +18,8 @@ pub type Round {
   pub readonly attempt: Attempt,
   earlier: List<Solved> = [],
   needed_help: Bool = false,
+  // Whether the digit that's being worked has had a wrong move or a hint.
+  pub readonly is_digit_missed: Bool = false,
 }
 
 // A lesson's first problem, which its introduction talks the pupil through.
@@ -73,7 +75,12 @@ pub fn Round.play(edit self, move: Move) -> Verdict {
   claim (result is not :wrong(_)) == (old @attempt).calls_for(move)
 
   verdict = @attempt.play(move)
-  if verdict is :wrong(_) { @needed_help = true }
+  match verdict {
+    :wrong(_) => (@needed_help, @is_digit_missed) = (true, true)
+    :step_done | :solved => @is_digit_missed = false
+    :step_goes_on => {}
+  }
+
   verdict
 }
 
@@ -81,7 +88,7 @@ pub fn Round.take_hint(edit self) -> Move? {
   claim @attempt == old @attempt and result == @attempt.hint()
 
   move = try @attempt.hint()
-  @needed_help = true
+  (@needed_help, @is_digit_missed) = (true, true)
   move
 }
 

@@ -274,7 +274,7 @@ fn lesson_menu(edit app: App, cursor: Lesson) {
     chosen = Lesson.all[
       ui.list("lessons", count, Int(cursor), height: :at_most(count), position => {
         lesson = Lesson.all[position]
-        mark = if app.passed.has(lesson) { "✓" } else { " " }
+        mark = if app.record.passed.has(lesson) { "✓" } else { " " }
         ui.label("{mark} {"{lesson.number()}".pad_start(2)}  {lesson.title}")
       })
     ]

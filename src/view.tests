@@ -1,11 +1,14 @@
 // A Session runs the view with no terminal.
 import random { Rng }
 import ./helpers { showing }
+import ./record { Record, State }
+import ./skill
 import ./screen { Screen, green, red }
 import ./textbook { Slide }
 
 const left = "\x1b[D"
 const right = "\x1b[C"
+const up = "\x1b[A"
 const down = "\x1b[B"
 const escape = "\x1b"
 
@@ -17,8 +20,8 @@ fn keys_for(move: Move) -> Text {
 
 type Pupil { app: App, session: ui.Session }
 
-fn Pupil.new(size: (Int, Int) = (80, 24)) -> Pupil {
-  Pupil { app: App.new(1), session: ui.Session.new(size) }
+fn Pupil.new(size: (Int, Int) = (80, 24), take record: Record = Record.new()) -> Pupil {
+  Pupil { app: App.new(1, record), session: ui.Session.new(size) }
 }
 
 fn Pupil.frame_after(edit self, typed: Str) -> tui.Frame {
@@ -589,4 +592,59 @@ test "keys act on the beads that are drawn, and no way of taking a move back los
 
 fn expect_same_beads(before: Screen, after: Screen) {
   expect after.beads() == before.beads() and after.worth_in(red) == before.worth_in(red)
+}
+
+fn Pupil.picks(edit self, number: Int, then: Str) {
+  _ = @types(escape + up.repeat(11) + down.repeat(number - 1) + "\r" + then)
+}
+
+// Returns the lesson and the digit of each skill in this state.
+fn Pupil.skills(self, state: State) -> List<(Int, Int)> {
+  skill.all
+    .filter(known => @app.record.state(known) == state)
+    .map(known => (known.lesson.number(), known.digit))
+}
+
+test "a wrong move leaves a skill weak until its third clean, even in another sitting" {
+  var pupil = Pupil()
+  pupil.picks(3, then: "31q5q")
+  expect pupil.skills(:sound) == [(1, 3)] and pupil.skills(:weak) == [(3, 4)]
+  expect pupil.skills(:unmet).size == 78
+  for _ in 0..2 { pupil.picks(3, then: "35q") }
+  expect pupil.skills(:weak) == [(3, 4)]
+
+  var later = Pupil(record: pupil.app.record)
+  expect later.sees(after: "35q").numbers() == [3, 4]
+  expect later.skills(:sound) == [(1, 3), (3, 4)] and later.skills(:weak).is_empty()
+}
+
+test "in a review, each digit counts for the lesson that its beads call for" {
+  var pupil = Pupil.in_lesson(11)
+  expect pupil.sees(after: "n4m7n5wh").beads() == 77
+  expect pupil.skills(:sound) == [(1, 4), (2, 7), (3, 3)] and pupil.skills(:weak) == [(5, 8)]
+  expect pupil.skills(:unmet).size == 76
+}
+
+test "a miss spoils only its own digit, and half a digit doesn't count" {
+  var pupil = Pupil()
+  pupil.picks(3, then: each("h35", "q35", "n11m35"))
+  expect pupil.skills(:weak) == [(1, 3)] and pupil.skills(:sound).is_empty()
+
+  // Once the problem is solved, neither a hint nor a move counts.
+  _ = pupil.types("qh1")
+  expect pupil.skills(:weak) == [(1, 3)] and pupil.skills(:sound) == [(3, 4)]
+}
+
+test "the pupil's lesson is the one last begun, or the next once it's passed" {
+  (number, hints, expected) = each((3, 2, 4), (3, 3, 3), (12, 0, 12))
+  var pupil = Pupil.in_lesson(number)
+  for position in 0..6 {
+    expect pupil.app.record.lesson.number() == number
+    _ = pupil.types(if position < hints { "\rh" } else { "\r" })
+    _ = pupil.solves()
+  }
+
+  expect pupil.app.record.lesson.number() == expected
+  pupil.picks(number, then: "")
+  expect pupil.app.record.lesson.number() == number
 }

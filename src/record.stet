@@ -1,0 +1,58 @@
+// All that's remembered of a pupil.
+import ./lesson { Lesson }
+import ./skill { Skill }
+
+// How many cleans in a row make a weak skill sound.
+const cleans_to_mend = 3
+
+pub type Outcome = clean | miss
+pub type State = sound | weak | unmet
+
+type CleansDue = Int where 0 <= it <= cleans_to_mend
+
+// `counted_at` is how many digits had counted before this skill last did.
+data Standing { cleans_due: CleansDue, counted_at: Size }
+
+pub type Record {
+  pub readonly lesson: Lesson,
+  pub readonly passed: Set<Lesson>,
+  standings: Map<Skill, Standing>,
+  digits_counted: Size,
+}
+  claim every _, standing in @standings { standing.counted_at < @digits_counted }
+
+pub fn Record.new() -> Record {
+  Record { lesson: :unit_beads, passed: Set(), standings: Map(), digits_counted: 0 }
+}
+
+pub fn Record.state(self, skill: Skill) -> State {
+  standing = @standings.get(skill) else return :unmet
+  if standing.cleans_due > 0 { :weak } else { :sound }
+}
+
+pub fn Record.count(edit self, skill: Skill, outcome: Outcome) {
+  claim @state(skill) != :unmet
+  claim if outcome is :miss { @state(skill) == :weak }
+  claim if outcome is :clean and (old self).state(skill) != :weak { @state(skill) == :sound }
+  claim every other: Skill { other == skill or @state(other) == (old self).state(other) }
+  claim @lesson == old @lesson and @passed == old @passed
+
+  cleans_due = match outcome {
+    :miss => cleans_to_mend
+    :clean => if @standings.get(skill) is some(was) and was.cleans_due > 0 {
+      was.cleans_due - 1
+    } else {
+      0
+    }
+  }
+
+  @standings[skill] = Standing { cleans_due, counted_at: @digits_counted }
+  @digits_counted += 1
+}
+
+pub fn Record.begin(edit self, lesson: Lesson) { @lesson = lesson }
+
+pub fn Record.pass(edit self, lesson: Lesson) {
+  @passed.add(lesson)
+  @lesson = lesson.next() else lesson
+}
