@@ -11,6 +11,10 @@ import ./skill { Skill }
 // What the trainer last had to say.
 pub type Remark = new_problem | judged(Move, Verdict) | hint(Move)
 
+// The list of lessons, which keeps its cursor while the report is shown in its place.
+pub data Menu { cursor: Lesson, page: Page = :lessons }
+pub type Page = lessons | report
+
 pub type App {
   rng: Rng,
   pub readonly record: Record,
@@ -20,8 +24,7 @@ pub type App {
   pub readonly wrong_moves: Size = 0,
   // A wrong move whose beads are shown in red until it's taken back. The attempt never includes it.
   pub readonly slip: Move? = none,
-  // The lesson under the cursor, while the list of lessons is open.
-  pub menu: Lesson? = none,
+  pub menu: Menu? = none,
 }
   // What the trainer says is never stale: it's about the beads and the step as they are now.
   claim if @remark is :hint(move) { @round.attempt.calls_for(move) }

@@ -59,7 +59,7 @@ test "a key does nothing while Alt is held, whether or not the list is open" {
   sitting = after_pressing(if is_listing { ["1", "\x1b", pressed] } else { ["1", pressed] })
   expect sitting.round.attempt.beads.value() == 1 and sitting.selected == 0
   expect sitting.remark is :judged(_, :step_done)
-  expect sitting.menu == if is_listing { :unit_beads } else { none }
+  expect sitting.menu?.cursor == if is_listing { :unit_beads } else { none }
 }
 
 test "each sitting makes up problems of its own" {

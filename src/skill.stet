@@ -47,3 +47,5 @@ pub fn Skill.for_step(step: Step) -> Skill {
     digit: step.direction.sign * step.amount,
   }
 }
+
+pub fn Skill.signed_digit(self) -> Text { "{if @digit < 0 { "−" } else { "+" }}{@digit.abs()}" }

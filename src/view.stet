@@ -2,13 +2,14 @@
 import extra/term_ui as ui
 import extra/tui { Key, Run, Style }
 import ./abacus { Direction, Move, Rod }
-import ./app { App }
+import ./app { App, Menu }
 import ./attempt { Attempt }
 import ./coach
 import ./judge
 import ./keys
 import ./lesson { Lesson }
 import ./picture { Highlight, Scene }
+import ./report
 import ./round { Round }
 
 const muted = Style { dim: true }
@@ -20,6 +21,17 @@ const slip_time = 900ms
 
 // This runs again after every key or timer, so the state changes only inside a handler.
 pub fn show(edit app: App) {
+  if app.menu is some(menu) and menu.page is :report {
+    skill_report(edit app, menu.cursor)
+  } else {
+    practice(edit app)
+  }
+
+  // The timer is named after the count, so that each wrong move gets its full time.
+  if app.slip is not none and ui.after("slip {app.wrong_moves}", slip_time) { app.take_back() }
+}
+
+fn practice(edit app: App) {
   heading(app.round)
   var sees_beads = false
   ui.with_size((columns, rows) => ui.row(height: :fill, gap: 1, () => {
@@ -32,14 +44,11 @@ pub fn show(edit app: App) {
 
   key_guide()
 
-  if app.menu is some(cursor) {
-    lesson_menu(edit app, cursor)
+  if app.menu is some(menu) {
+    lesson_menu(edit app, menu)
   } else {
     ui.intercept_keys(event => event is :key(key, :plain) and press(edit app, key, sees_beads))
   }
-
-  // The timer is named after the count, so that each wrong move gets its full time.
-  if app.slip is not none and ui.after("slip {app.wrong_moves}", slip_time) { app.take_back() }
 }
 
 // Returns whether the key means anything.
@@ -71,7 +80,7 @@ fn press(edit app: App, key: Key, sees_beads: Bool) -> Bool {
     :right => app.select(app.selected - 1)
     :enter | :char(' ') => app.go_on()
     :char('h' | 'H' | '?') => if sees_beads { app.ask_for_hint() }
-    :escape => app.menu = app.round.lesson()
+    :escape => app.menu = Menu { cursor: app.round.lesson() }
     :char(letter) => return press_letter(edit app, letter.lower_ascii(), sees_beads)
     else => return false
   }
@@ -268,23 +277,43 @@ fn introduction(current: Round) -> List<Paragraph> {
   if current.is_on_example() { [paragraph(coach.introduction(current.lesson()))] } else { [] }
 }
 
-fn lesson_menu(edit app: App, cursor: Lesson) {
+fn lesson_menu(edit app: App, menu: Menu) {
   ui.dialog("menu", "Lessons", width: :fixed(42), gap: 1, () => {
     count = Lesson.all.size
     chosen = Lesson.all[
-      ui.list("lessons", count, Int(cursor), height: :at_most(count), position => {
+      ui.list("lessons", count, Int(menu.cursor), height: :at_most(count), position => {
         lesson = Lesson.all[position]
         mark = if app.record.passed.has(lesson) { "✓" } else { " " }
         ui.label("{mark} {"{lesson.number()}".pad_start(2)}  {lesson.title}")
       })
     ]
-    app.menu = chosen
+    app.menu = Menu { ..menu, cursor: chosen }
 
     if ui.is_pressed(:enter, help: "begin") { app.begin(chosen) }
+    if ui.is_pressed(:char('r'), help: "report") or ui.is_pressed(:char('R')) {
+      app.menu = Menu { cursor: chosen, page: :report }
+    }
+
     if ui.is_pressed(:escape, help: "back") { app.menu = none }
     if ui.is_pressed(:char('q'), help: "quit") or ui.is_pressed(:char('Q')) { ui.quit() }
     ui.key_help()
   })
+}
+
+fn skill_report(edit app: App, cursor: Lesson) {
+  ui.label(" Skills", style: strong)
+  ui.styled_text(report.totals(app.record))
+  ui.separator()
+  ui.scroll(
+    "report",
+    () => for lesson in Lesson.all.filter(listed => not listed.is_review) {
+      ui.label(" Lesson {lesson.number()}: {lesson.title}")
+      ui.styled_text(report.of_lesson(app.record, lesson))
+    },
+  )
+
+  if ui.is_pressed(:escape, help: "back") { app.menu = Menu { cursor } }
+  ui.key_help()
 }
 
 fn key_guide() {

@@ -648,3 +648,52 @@ test "the pupil's lesson is the one last begun, or the next once it's passed" {
   pupil.picks(number, then: "")
   expect pupil.app.record.lesson.number() == number
 }
+
+test "the report shows all 80 skills at 80 by 24, in plain characters" {
+  var pupil = Pupil()
+  expect pupil.types(escape + each("r", "R")).contains("✓ 0 sound    ✗ 0 weak    · 80 unmet")
+
+  pupil = Pupil.in_lesson(11)
+  lines = pupil.types("n4m7n5wh" + escape + "r").lines()
+  expect lines[1] == "    ✓ 3 sound    ✗ 1 weak    · 76 unmet"
+  expect lines[3..23] == [
+    " Lesson 1: Unit beads",
+    "    +1·    +2·    +3·    +4✓    −1·    −2·    −3·    −4·",
+    " Lesson 2: The five bead",
+    "    +5·    +6·    +7✓    +8·    +9·    −5·    −6·    −7·    −8·    −9·",
+    " Lesson 3: Adding with five",
+    "    +1·    +2·    +3✓    +4·",
+    " Lesson 4: Subtracting with five",
+    "    −1·    −2·    −3·    −4·",
+    " Lesson 5: Adding with ten",
+    "    +1·    +2·    +3·    +4·    +5·    +6·    +7·    +8✗    +9·",
+    " Lesson 6: Subtracting with ten",
+    "    −1·    −2·    −3·    −4·    −5·    −6·    −7·    −8·    −9·",
+    " Lesson 7: Adding with ten and five",
+    "    +1·    +2·    +3·    +4·    +5·    +6·    +7·    +8·    +9·",
+    " Lesson 8: Subtracting with ten and five",
+    "    −1·    −2·    −3·    −4·    −5·    −6·    −7·    −8·    −9·",
+    " Lesson 9: Carrying into a nine",
+    "    +1·    +2·    +3·    +4·    +5·    +6·    +7·    +8·    +9·",
+    " Lesson 10: Borrowing from a zero",
+    "    −1·    −2·    −3·    −4·    −5·    −6·    −7·    −8·    −9·",
+  ]
+}
+
+test "Esc returns from the report to the list, and the work in hand is untouched" {
+  var pupil = Pupil.in_lesson(3)
+  working = pupil.types("35n")
+  listed = pupil.types(escape + down)
+  expect listed.contains("r report")
+  shown = pupil.types("r")
+  expect pupil.types("mq1hd\r") == shown and not pupil.session.has_quit()
+  expect pupil.types(escape) == listed and pupil.types(escape) == working
+}
+
+test "red beads go back on time behind the report" {
+  var pupil = Pupil()
+  _ = pupil.types("5" + escape + "r")
+  pupil.session.advance(1s)
+  _ = pupil.types(escape)
+  expect pupil.sees(after: escape).beads() == 0
+}
