@@ -2,6 +2,7 @@
 // is worked from left to right, with one step for each digit that isn't zero.
 import ./abacus { Abacus, Amount, Direction, place_value, rod_count }
 import ./lesson { Lesson }
+import ./skill { Skill }
 import ./step { Step }
 
 // A number in the column, which is negative if it's to be subtracted.
@@ -87,4 +88,8 @@ pub fn Problem.of(lesson: Lesson, terms: [Term]) -> Problem? {
 
   if tasks.is_empty() { return none }
   Problem { lesson, terms: copy terms, tasks }
+}
+
+pub fn Problem.calls_for(self, skill: Skill) -> Bool {
+  @tasks.any(task => Skill.for_step(task.step) == skill)
 }

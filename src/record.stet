@@ -50,6 +50,13 @@ pub fn Record.count(edit self, skill: Skill, outcome: Outcome) {
   @digits_counted += 1
 }
 
+// Returns the skills that wait for a drill, in the order that they get one.
+pub fn Record.line(self) -> List<Skill> {
+  weak = @standings.keys().filter(known => @state(known) is :weak)
+  unmet = skill.all.filter(known => @state(known) is :unmet and @passed.has(known.lesson))
+  weak.sorted_by(known => @standings[known].counted_at) + unmet
+}
+
 pub fn Record.begin(edit self, lesson: Lesson) { @lesson = lesson }
 
 pub fn Record.pass(edit self, lesson: Lesson) {

@@ -3,6 +3,7 @@ import random { Rng }
 import ./abacus { Abacus, Direction, Rod, place_value }
 import ./lesson { Lesson }
 import ./problem { Problem, Term }
+import ./skill { Skill }
 import ./step { Step }
 
 // A harder problem has one more number, and its numbers may have one more digit.
@@ -19,6 +20,19 @@ pub fn make_up(edit rng: Rng, lesson: Lesson, level: Level) -> Problem {
     terms = propose(edit rng, lesson, level) else continue
     problem = Problem.of(lesson, terms) else continue
     if problem.tasks.any(task => lesson.drills(task.step)) and not is_dull(terms) { return problem }
+  }
+}
+
+// Returns a problem of the skill's lesson that uses the skill. It may be of either level, since
+// some skills don't come up in easier problems. Lesson 7's +1 takes two rods, as in 49 + 1.
+pub fn make_up_for(edit rng: Rng, skill: Skill) -> Problem {
+  claim result.lesson == skill.lesson and result.calls_for(skill)
+
+  loop {
+    level: Level = if rng.chance(0.5) { :easier } else { :harder }
+    terms = propose(edit rng, skill.lesson, level) else continue
+    problem = Problem.of(skill.lesson, terms) else continue
+    if problem.calls_for(skill) and not is_dull(terms) { return problem }
   }
 }
 

@@ -1,4 +1,4 @@
-import ./textbook { lessons_needed }
+import ./textbook { lessons_needed, skills_needed }
 
 test "a problem needs its own lesson's technique, and none from a later lesson" {
   (chosen, level) = (each(Lesson.all), each(Level.all))
@@ -30,4 +30,16 @@ test "no answer is zero, and no number is both added and taken away" (
   terms = make_up(edit rng, chosen, level).terms
   added = Set.of(terms.filter(term => term > 0))
   expect terms.sum() > 0 and not terms.any(term => term < 0 and added.has(term.abs()))
+}
+
+test "every skill has more than enough problems for a drill, and they keep the rules" {
+  wanted = each(skill.all)
+  var rng = random.new(3), seen = Set<List<Term>>()
+  while seen.size < 12 {
+    terms = make_up_for(edit rng, wanted).terms
+    expect skills_needed(terms).has((wanted.lesson.number(), wanted.digit))
+    expect lessons_needed(terms).max() == wanted.lesson.number()
+    expect 2 <= terms.size <= 4 and terms.sum() > 0 and not terms.any(term => terms.has(-term))
+    seen.add(terms)
+  }
 }

@@ -45,10 +45,12 @@ pub fn Slide.move(self) -> Move {
   Move { rod: @rod, direction: if @change > 0 { :add } else { :subtract }, amount: @change.abs() }
 }
 
-// Works a column as a textbook would, on a plain list of digits, and returns the numbers of the
-// lessons that it draws on.
-pub fn lessons_needed(terms: [Int]) -> List<Int> {
-  var rods = List.filled(8, 0), needed = List<Int>()
+pub fn lessons_needed(terms: [Int]) -> List<Int> { skills_needed(terms).map(needed => needed.0) }
+
+// Works a column as a textbook would, on a plain list of digits. For each digit it returns the
+// number of the lesson that it draws on, and the digit with its sign.
+pub fn skills_needed(terms: [Int]) -> List<(Int, Int)> {
+  var rods = List.filled(8, 0), needed = List<(Int, Int)>()
   for term in terms {
     (sign, offset) = if term > 0 { (1, 0) } else { (-1, 1) }
     for rod in reverse 0..7 {
@@ -65,13 +67,15 @@ pub fn lessons_needed(terms: [Int]) -> List<Int> {
         (at, change) = (at + 1, sign)
       }
 
-      needed.push(match (at - rod, uses_five) {
+      lesson = match (at - rod, uses_five) {
         (0, false) => if digit < 5 { 1 } else { 2 }
         (0, true) => 3 + offset
         (1, false) => 5 + offset
         (1, true) => 7 + offset
         else => 9 + offset
-      })
+      }
+
+      needed.push((lesson, sign * digit))
     }
   }
 
