@@ -13,7 +13,7 @@ pub type Remark = new_problem | judged(Move, Verdict) | hint(Move)
 
 // The list of lessons, which keeps its cursor while the report is shown in its place.
 pub data Menu { cursor: Lesson, page: Page = :lessons }
-pub type Page = lessons | report
+pub type Page = lessons | nothing_to_drill | report
 
 pub type App {
   rng: Rng,
@@ -48,7 +48,27 @@ pub fn App.begin(edit self, lesson: Lesson) {
   claim @record.lesson == lesson
 
   @record.begin(lesson)
-  @round = Round.new(lesson)
+  @start(Round.new(lesson))
+}
+
+// Returns false if there's nothing to drill.
+pub fn App.begin_drill(edit self) -> Bool {
+  claim if result {
+    @round.is_drill() and @round.attempt.is_untouched()
+  } else {
+    identical(self, old self)
+  }
+
+  claim identical(@record, old @record)
+
+  first = @record.line().first() else return false
+  drill = Round.drill(edit @rng, first)
+  @start(drill)
+  true
+}
+
+fn App.start(edit self, take fresh: Round) {
+  @round = fresh
   @selected = 0
   @remark = :new_problem
   @slip = none
@@ -117,6 +137,12 @@ pub fn App.take_back(edit self) {
   @slip = none
 }
 
+// A drill ends early if no skill waits when a problem is solved.
+pub fn App.is_round_over(self) -> Bool {
+  @round.is_over()
+    or (@round.is_drill() and @round.attempt.is_solved() and @record.line().is_empty())
+}
+
 // Moves on once the problem is solved.
 pub fn App.go_on(edit self) {
   claim if (old @round).attempt.is_solved() {
@@ -125,15 +151,22 @@ pub fn App.go_on(edit self) {
     @round == old @round
   }
 
-  // Nobody is moved to another lesson without passing this one, and then only to the next.
-  claim if (old @round).is_passed() and (old @round).attempt.is_solved() {
+  // Nobody is moved to another lesson without passing this one, and then only to the next. A
+  // drill leads back to the pupil's lesson.
+  claim if (old @round).is_drill() {
+    @round.is_drill() or @round.lesson() == old @record.lesson
+  } else if (old @round).is_passed() and (old @round).attempt.is_solved() {
     @round.lesson().number() == min((old @round).lesson().number() + 1, Lesson.all.size)
   } else {
     @round.lesson() == (old @round).lesson()
   }
 
   if not @round.attempt.is_solved() { return }
-  if @round.is_over() { return @begin(@round.next_lesson()) }
-  @round.set_next_problem(edit @rng)
+  if @is_round_over() {
+    return @begin(if @round.is_drill() { @record.lesson } else { @round.next_lesson() })
+  }
+
+  drilled: Skill? = if @round.is_drill() { @record.line()[0] } else { none }
+  @round.set_next_problem(edit @rng, drilled)
   @remark = :new_problem
 }

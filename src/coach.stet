@@ -23,7 +23,6 @@ pub table introduction(lesson: Lesson) -> Str {
 
 // Sums up a round that's over, and says what comes next.
 pub fn summary(finished: Round) -> Text {
-  score = "You solved {finished.clean_count()} of {round.problem_count} without help."
   next = finished.next_lesson()
   advice = if not finished.is_passed() {
     "It takes {round.pass_mark} to pass, so let's go through it once more."
@@ -33,7 +32,15 @@ pub fn summary(finished: Round) -> Text {
     "Lesson passed! Next: {next.title}."
   }
 
-  "{score} {advice}"
+  "{score(finished)} {advice}"
+}
+
+pub fn drill_summary(finished: Round, waiting: Size) -> Text {
+  "{score(finished)} {waiting.with_noun("skill still waits", "skills still wait")}."
+}
+
+fn score(finished: Round) -> Text {
+  "You solved {finished.clean_count()} of {finished.marks().size} without help."
 }
 
 table rod_name(rod: Rod) -> Str {

@@ -1,10 +1,12 @@
-// One run through a lesson: its worked example, two easier problems and three harder ones.
+// One run through a lesson: its worked example, two easier problems and three harder ones. Or a
+// drill, in which each problem is set for one skill.
 import random { Rng }
 import ./abacus { Move }
 import ./attempt { Attempt, Verdict }
 import ./lesson { Lesson }
 import ./problem { Problem, Term }
 import ./setter { Level }
+import ./skill { Skill }
 
 pub const problem_count = 6
 const first_harder = 3
@@ -16,11 +18,18 @@ data Solved { terms: List<Term>, is_clean: Bool }
 
 pub type Round {
   pub readonly attempt: Attempt,
+  // In a drill, the skill that this problem is for.
+  pub readonly drilled: Skill? = none,
   earlier: List<Solved> = [],
   needed_help: Bool = false,
   // Whether the digit that's being worked has had a wrong move or a hint.
   pub readonly is_digit_missed: Bool = false,
 }
+  // A drill's problem uses its skill, and nothing from after that skill's lesson.
+  claim if @drilled is some(skill) {
+    @attempt.problem.calls_for(skill)
+      and every task in @attempt.problem.tasks { skill.lesson.holds_no_surprise(task.step) }
+  }
 
 // A lesson's first problem, which its introduction talks the pupil through.
 table example_terms(lesson: Lesson) -> List<Term> {
@@ -39,16 +48,24 @@ table example_terms(lesson: Lesson) -> List<Term> {
 }
 
 pub fn Round.new(lesson: Lesson) -> Round {
-  claim result.lesson() == lesson and result.attempt.is_untouched()
+  claim result.lesson() == lesson and result.attempt.is_untouched() and not result.is_drill()
 
   example =
     Problem.of(lesson, example_terms(lesson)) else panic("the example doesn't suit its lesson")
   Round { attempt: Attempt.new(example) }
 }
 
+pub fn Round.drill(edit rng: Rng, skill: Skill) -> Round {
+  claim result.drilled == skill and result.attempt.is_untouched()
+
+  Round { attempt: Attempt.new(setter.make_up_for(edit rng, skill)), drilled: skill }
+}
+
+pub fn Round.is_drill(self) -> Bool { @drilled is not none }
+
 pub fn Round.lesson(self) -> Lesson { @attempt.problem.lesson }
 
-pub fn Round.is_on_example(self) -> Bool { @earlier.is_empty() }
+pub fn Round.is_on_example(self) -> Bool { @earlier.is_empty() and not @is_drill() }
 
 // Says of each problem that's been solved whether it was solved without help.
 pub fn Round.marks(self) -> List<Bool> {
@@ -61,7 +78,9 @@ pub fn Round.clean_count(self) -> Int { @marks().count(is_clean => is_clean) }
 
 pub fn Round.is_over(self) -> Bool { @marks().size == problem_count }
 
-pub fn Round.is_passed(self) -> Bool { @is_over() and @clean_count() >= pass_mark }
+pub fn Round.is_passed(self) -> Bool {
+  not @is_drill() and @is_over() and @clean_count() >= pass_mark
+}
 
 // Returns the lesson to take once this round is over.
 pub fn Round.next_lesson(self) -> Lesson {
@@ -92,17 +111,24 @@ pub fn Round.take_hint(edit self) -> Move? {
   move
 }
 
-pub fn Round.set_next_problem(edit self, edit rng: Rng) {
-  require @attempt.is_solved() and not @is_over()
-  claim @lesson() == (old self).lesson() and @attempt.is_untouched()
+// A drill has to be given the skill that its next problem is for.
+pub fn Round.set_next_problem(edit self, edit rng: Rng, drilled: Skill? = none) {
+  require @attempt.is_solved() and not @is_over() and (drilled is not none) == @is_drill()
+  claim @drilled == drilled and @attempt.is_untouched()
+  claim @is_drill() or @lesson() == (old self).lesson()
 
   @earlier.push(Solved { terms: @attempt.problem.terms, is_clean: not @needed_help })
   @needed_help = false
   level: Level = if @earlier.size < first_harder { :easier } else { :harder }
   loop {
-    next = setter.make_up(edit rng, @lesson(), level)
+    next = if drilled is some(skill) {
+      setter.make_up_for(edit rng, skill)
+    } else {
+      setter.make_up(edit rng, @lesson(), level)
+    }
+
     if @earlier.all(solved => solved.terms != next.terms) {
-      @attempt = Attempt.new(next)
+      (@attempt, @drilled) = (Attempt.new(next), drilled)
       return
     }
   }

@@ -1,4 +1,4 @@
-import ./helpers { plus }
+import ./helpers { plus, skill_of }
 
 fn Round.solve(edit self) {
   while @attempt.hint() is some(move) { _ = @play(move) }
@@ -54,4 +54,16 @@ test "the last three problems have one more number, and start with one more digi
   easier = sizes[0]
   harder = (easier.0 + 1, easier.1 + 1)
   expect sizes == [easier, easier, harder, harder, harder]
+}
+
+test "no problem comes twice in a drill, even of one skill" (seed: Int) {
+  var rng = random.new(seed), columns = Set<List<Term>>()
+  var current = Round.drill(edit rng, skill_of(3, 1))
+  for position in 0..6 {
+    if position > 0 { current.set_next_problem(edit rng, skill_of(3, 1)) }
+    columns.add(current.attempt.problem.terms)
+    current.solve()
+  }
+
+  expect columns.size == 6 and current.is_over() and not current.is_passed()
 }

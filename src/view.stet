@@ -32,7 +32,7 @@ pub fn show(edit app: App) {
 }
 
 fn practice(edit app: App) {
-  heading(app.round)
+  heading(app)
   var sees_beads = false
   ui.with_size((columns, rows) => ui.row(height: :fill, gap: 1, () => {
     words = column_of_numbers(app.round.attempt) + trainer(app)
@@ -80,7 +80,10 @@ fn press(edit app: App, key: Key, sees_beads: Bool) -> Bool {
     :right => app.select(app.selected - 1)
     :enter | :char(' ') => app.go_on()
     :char('h' | 'H' | '?') => if sees_beads { app.ask_for_hint() }
-    :escape => app.menu = Menu { cursor: app.round.lesson() }
+    :escape => {
+      cursor = if app.round.is_drill() { app.record.lesson } else { app.round.lesson() }
+      app.menu = Menu { cursor }
+    }
     :char(letter) => return press_letter(edit app, letter.lower_ascii(), sees_beads)
     else => return false
   }
@@ -142,16 +145,20 @@ fn press_letter(edit app: App, letter: Char, sees_beads: Bool) -> Bool {
 }
 
 // There's a mark for each problem: full if it was solved without help, and hollow if with it.
-fn heading(current: Round) {
-  marks = current.marks().map(is_clean => if is_clean { " ●" } else { " ○" })
+fn heading(app: App) {
+  title = if app.round.drilled is some(drilled) {
+    "Drill: lesson {drilled.lesson.number()}'s {drilled.signed_digit()}"
+  } else {
+    "Lesson {app.round.lesson().number()}: {app.round.lesson().title}"
+  }
+
+  marks = app.round.marks().map(is_clean => if is_clean { " ●" } else { " ○" })
+  to_come = if app.is_round_over() { 0 } else { round.problem_count - marks.size }
   ui.styled_text(
     [
-      Run {
-        text: " Lesson {current.lesson().number()}: {current.lesson().title}  ",
-        style: strong,
-      },
+      Run { text: " {title}  ", style: strong },
       Run { text: marks.join(""), style: praise },
-      Run { text: " ·".repeat(round.problem_count - marks.size), style: muted },
+      Run { text: " ·".repeat(to_come), style: muted },
     ],
     wraps: false,
   )
@@ -249,7 +256,16 @@ fn trainer(app: App) -> List<Paragraph> {
     var words: List<Paragraph> = [
       paragraph("That's it: {app.round.attempt.beads.value()}.", praise),
     ]
-    if app.round.is_over() { words.push(paragraph("\n{coach.summary(app.round)}")) }
+    if app.is_round_over() {
+      summary = if app.round.is_drill() {
+        coach.drill_summary(app.round, app.record.line().size)
+      } else {
+        coach.summary(app.round)
+      }
+
+      words.push(paragraph("\n{summary}"))
+    }
+
     return words + [paragraph("\nPress Enter to go on.", strong)]
   }
 
@@ -288,10 +304,15 @@ fn lesson_menu(edit app: App, menu: Menu) {
       })
     ]
     app.menu = Menu { ..menu, cursor: chosen }
+    if menu.page is :nothing_to_drill { ui.text("There's nothing to drill.", style: strong) }
 
     if ui.is_pressed(:enter, help: "begin") { app.begin(chosen) }
     if ui.is_pressed(:char('r'), help: "report") or ui.is_pressed(:char('R')) {
       app.menu = Menu { cursor: chosen, page: :report }
+    }
+
+    if ui.is_pressed(:char('d'), help: "drill") or ui.is_pressed(:char('D')) {
+      if not app.begin_drill() { app.menu = Menu { cursor: chosen, page: :nothing_to_drill } }
     }
 
     if ui.is_pressed(:escape, help: "back") { app.menu = none }
