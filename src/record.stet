@@ -1,4 +1,5 @@
 // All that's remembered of a pupil.
+import bytes { Bytes }
 import ./lesson { Lesson }
 import ./skill { Skill }
 
@@ -20,6 +21,8 @@ pub type Record {
   digits_counted: Size,
 }
   claim every _, standing in @standings { standing.counted_at < @digits_counted }
+
+pub Record is Bytes { is_saved = true }
 
 pub fn Record.new() -> Record {
   Record { lesson: :unit_beads, passed: Set(), standings: Map(), digits_counted: 0 }
