@@ -30,3 +30,9 @@ pub fn attempt_at(terms: [Term]) -> Attempt {
 pub fn skill_of(lesson_number: Int, digit: Int) -> Skill {
   Skill { lesson: Lesson.all[lesson_number - 1], digit }
 }
+
+// The keys are copied from README.md, so that a slip in the program's own table shows.
+pub fn keys_for(move: Move) -> Text {
+  amounts = if move.direction is :add { "123456789" } else { "qwertyuio" }
+  "{"zxcvbnm".char_list()[6 - move.rod]}{amounts.char_list()[move.amount - 1]}"
+}

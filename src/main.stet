@@ -1,17 +1,24 @@
-// soroban
+// soroban [--record FILE]
 //
 // Practice on a Japanese abacus that fills the terminal.
 import cli
 import io
 import screen_io { ScreenIo }
+import settings
 import terminal
 import extra/term_ui as ui
 import ./app { App }
 import ./record { Record }
+import ./record_file { NotARecord }
+import ./saver { Saver, Saving }
 import ./view
 
 // Practice on a Japanese abacus, with a trainer that checks each move.
-data Options is cli.Cli {}
+data Options {
+  record: cli.File?,  // keep the pupil's record in FILE, and not in .soroban in the home folder
+}
+
+Options is cli.Cli { record as "--record FILE" }
 
 // How long the program has to finish after a signal such as SIGTERM.
 const time_to_stop = 5s
@@ -23,7 +30,9 @@ const screen_options = ui.Options { uses_mouse: false }
 fn run_on_screen(edit app: App) -> ui.Ending {
   (ending, received) = terminal.full_screen(time_to_stop, screen => with ScreenIo = screen.io() {
     ui.run(edit app, screen_options, (edit draft, edit provider) => with ui.View = edit provider {
-      view.show(edit draft)
+      // The view runs again after each key, so a change is saved before the next key or frame.
+      is_saved = saver.save_if_changed(draft.record)
+      view.show(edit draft, is_saved)
     })
   })
 
@@ -32,11 +41,40 @@ fn run_on_screen(edit app: App) -> ui.Ending {
   ending
 }
 
-fn main() -> u8 {
-  _ = cli.read<Options>("soroban") catch e { return cli.report(e) }
-  var app = App.new(Random.below(Int.max_value()), Record.new())
-  ending = run_on_screen(edit app) catch e {
-    return io.report(1, "soroban: can't use the terminal: {e}")
+// Returns none if HOME isn't set, or names a folder that isn't there.
+fn record_at_home() -> Path? {
+  path = try settings.path("HOME/.soroban")
+
+  // The limits don't let it look at the folder itself. Opening the record reports other failures.
+  _ = io.open_to_write(path, durable: false) catch e {
+    if e.reason is :missing { return none }
+  }
+
+  path
+}
+
+pub fn main() -> u8 {
+  options = cli.read<Options>("soroban") catch e { return cli.report(e) }
+  path = options.record?.path()
+    else (record_at_home() catch e { return io.report(1, "soroban: {e}") })
+    else return io.report(1, "soroban: there's no home folder, so name a file with --record")
+  (file, record) = record_file.open(path) catch e {
+    return io.report(1, match e {
+      NotARecord(_) => "soroban: {path.display()} isn't a whole record"
+      io.Error(failure) if failure.reason is :busy =>
+        "soroban: {path.display()} is in use by another sitting"
+      io.Error(failure) => "soroban: can't read the record: {failure}"
+    })
+  }
+
+  var app = App.new(Random.below(Int.max_value()), record)
+  ending = with Saving = Saver.new(file, record) {
+    ended = run_on_screen(edit app) catch e {
+      return io.report(1, "soroban: can't use the terminal: {e}")
+    }
+
+    saver.catch_up()  // If the last save failed, this is its last chance.
+    ended
   }
 
   match ending {

@@ -1,9 +1,10 @@
 // These tests run the real main on a fake terminal. Time is simulated, so waiting takes no time.
 import sockets { FakeSignals }
-import system { FakeEnv, FakeLog, FakeStdin, FakeStdout }
+import system { FakeDisk, FakeEnv, FakeLog, FakeStdin, FakeStdout }
 import unix { FakeTerminal }
 
-with Env = FakeEnv.new(),
+with Env = FakeEnv { vars: Map.of_pairs([("HOME", "/here")]) },
+  Fs, Disk, FileInfo, FileControl = FakeDisk.new(),
   Log = FakeLog.new(),
   Signals = FakeSignals.new(),
   Stdin = FakeStdin { input: [], stays_open: true },
@@ -44,7 +45,8 @@ fn after_pressing(keys: [Text]) -> App {
   for position, key in keys { Stdin.after(1s * (position + 1), key) }
   Stdin.after(1s * (keys.size + 1), "\x03")
   var sitting = App.new(1, Record.new())
-  expect run_on_screen(edit sitting) is :interrupted
+  (file, latest) = record_file.open("record")
+  with Saving = Saver.new(file, latest) { expect run_on_screen(edit sitting) is :interrupted }
   sitting
 }
 

@@ -68,7 +68,10 @@ pub fn RecordFile.save(edit self, record: Record) {
 }
 
 fn take_over(path: Path) -> io.File {
-  if io.stat(path) is some(found) and found.kind is not :file { fail io.error(path, :not_file) }
+  if io.stat(path) is some(found) and found.kind is not :file {
+    fail io.error(path, if found.kind is :folder { :is_folder } else { :not_file })
+  }
+
   file = io.open_to_write(path, durable: false)
   lock(path, file.handle, handover_byte)
   lock(path, file.handle, sitting_byte)

@@ -15,16 +15,22 @@ import ./round { Round }
 const muted = Style { dim: true }
 const strong = Style { bold: true }
 const praise = Style { color: :green, bold: true }
+const alarm = Style { color: :red, bold: true, reverse: true }
 
 // How long a wrong move stays on the rods.
 const slip_time = 900ms
 
 // This runs again after every key or timer, so the state changes only inside a handler.
-pub fn show(edit app: App) {
+pub fn show(edit app: App, is_saved: Bool) {
   if app.menu is some(menu) and menu.page is :report {
     skill_report(edit app, menu.cursor)
   } else {
     practice(edit app)
+  }
+
+  // The warning floats, so that it takes no room from the abacus and the list can't cover it.
+  if not is_saved {
+    ui.overlay(:top_right, () => ui.label(" Your progress isn't saved ", style: alarm))
   }
 
   // The timer is named after the count, so that each wrong move gets its full time.

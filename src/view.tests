@@ -1,6 +1,6 @@
 // A Session runs the view with no terminal.
 import random { Rng }
-import ./helpers { showing }
+import ./helpers { keys_for, showing, skill_of }
 import ./record { Record, State }
 import ./skill
 import ./screen { Screen, green, red }
@@ -11,12 +11,6 @@ const right = "\x1b[C"
 const up = "\x1b[A"
 const down = "\x1b[B"
 const escape = "\x1b"
-
-// The keys are copied from README.md, so that a slip in the program's own table shows.
-fn keys_for(move: Move) -> Text {
-  amounts = if move.direction is :add { "123456789" } else { "qwertyuio" }
-  "{"zxcvbnm".char_list()[6 - move.rod]}{amounts.char_list()[move.amount - 1]}"
-}
 
 type Pupil { app: App, session: ui.Session }
 
@@ -31,7 +25,9 @@ fn Pupil.new(
 fn Pupil.frame_after(edit self, typed: Str) -> tui.Frame {
   // Here Esc and the key after it are two presses. main.tests has the tests of Alt.
   @session.send_keys(typed, uses_alt: false)
-  @session.render((edit provider) => with ui.View = edit provider { show(edit @app) })
+  @session.render((edit provider) => with ui.View = edit provider {
+    show(edit @app, is_saved: true)
+  })
 }
 
 // Returns the screen after these keys.
@@ -799,7 +795,7 @@ test "drills go through a passed lesson's unmet skills from the smallest, until 
 test "six clean problems of a drill pass no lesson" {
   var known = Record.new()
   for number in 5..=10 {
-    known.count(helpers.skill_of(number, if number % 2 == 1 { 1 } else { -1 }), :miss)
+    known.count(skill_of(number, if number % 2 == 1 { 1 } else { -1 }), :miss)
   }
 
   var pupil = Pupil(record: known)

@@ -13,17 +13,24 @@ fn wait_for(terminal: net.Conn, edit screen: tui.Pane, text: Str) {
   }
 }
 
-fn main() {
+fn start() -> exec.Child {
   program = settings.program("PROGRAM") else panic("PROGRAM isn't set")
   options = exec.Start {
     input: :terminal,
     output: :terminal,
+    error: :terminal,
     rows: 24,
     columns: 80,
+    settings: [exec.EnvVar { name: "HOME", value: "." }],  // This keeps it off any real record.
     input_permit: exec.any_input(),
   }
 
   :started(child) = exec.start(program, options) else panic("it didn't start")
+  child
+}
+
+fn main() {
+  child = start()
   terminal = Exec.stream(child, :input) else panic("it has no terminal")
   var screen = tui.Pane.new(80, 24, 0)
   wait_for(terminal, edit screen, "Lesson 1")
@@ -38,6 +45,7 @@ fn main() {
   wait_for(terminal, edit screen, "The unit beads on the ones")
   terminal.add("5q".bytes)
   wait_for(terminal, edit screen, "That's it: 7.")
+  start_another("is in use by another sitting")
   terminal.add("\x1b".bytes)
   wait_for(terminal, edit screen, "Large numbers")
   terminal.add("q".bytes)
@@ -45,4 +53,13 @@ fn main() {
   // Read to the end, since it can't end while the terminal's buffer is full.
   while tasks.limit_waits(10s, () => terminal.next()) is not none {}
   if not exec.wait_for_end(child) is :exited(0) { panic("it didn't end cleanly") }
+  start_another("Lesson 3")
+}
+
+// Starts a sitting on the same record, and kills it once it has shown `text`.
+fn start_another(text: Str) {
+  child = start()
+  terminal = Exec.stream(child, :input) else panic("it has no terminal")
+  var screen = tui.Pane.new(80, 24, 0)
+  wait_for(terminal, edit screen, text)
 }

@@ -1,0 +1,188 @@
+// These tests run several sittings of the real main on one simulated machine.
+import extra/tui
+import server/scenarios {
+  CommandResult, HostProcess, becomes_true, read_file_bytes, run_command, set_disk_fault,
+  start_command, wait, write_file,
+}
+import ./helpers { keys_for }
+import ./main
+import ./screen { Screen }
+import ./textbook
+
+fn at_home(scene: fn()) {
+  scenarios.run(main.main, autostart: false, settings: ["HOME=/here"], scene)
+}
+
+fn frame_of(sitting: HostProcess) -> tui.Frame {
+  var pane = tui.Pane.new(80, 24, 0)
+  _ = pane.push(sitting.terminal_output().bytes)
+  pane.frame(0)
+}
+
+fn shown(sitting: HostProcess) -> Text { frame_of(sitting).text() }
+
+fn sit(arguments: Str = "") -> HostProcess {
+  sitting = start_command(arguments, has_terminal: true)
+  expect becomes_true(1s, () => shown(sitting).contains("Lesson"))
+  sitting
+}
+
+// Types each of these, with a pause so that Esc isn't taken for Alt, and returns the screen.
+fn press(sitting: HostProcess, typed: [Text]) -> Text {
+  for keys in typed {
+    sitting.type_text(keys)
+    wait(200ms)
+  }
+
+  shown(sitting)
+}
+
+fn pick(sitting: HostProcess, number: Int, then: Str = "") -> Text {
+  press(sitting, ["\x1b", "\x1b[H" + "\x1b[B".repeat(number - 1) + "\r" + then])
+}
+
+fn report_of(sitting: HostProcess) -> Text {
+  report = press(sitting, ["\x1b", "r"])
+  _ = press(sitting, ["\x1b", "\x1b"])
+  report
+}
+
+fn quit(sitting: HostProcess) {
+  _ = press(sitting, ["\x1b", "q"])
+  expect sitting.wait_for_exit(1s) == 0
+}
+
+fn refusal(reason: Str) -> CommandResult {
+  CommandResult { exit_code: 1, stderr: "soroban: {reason}\n" }
+}
+
+test "however a sitting stops, the next has its skills and opens on its lesson" with scenarios {
+  ending = each(0..4)
+  at_home(() => {
+    first = sit()
+    _ = pick(first, 11, then: "n4m7n5wh")
+    report = report_of(first)
+    expect report.contains("✓ 3 sound    ✗ 1 weak    · 76 unmet")
+    match ending {
+      0 => quit(first)
+      1 => first.signal(:term)
+      2 => first.signal(:kill)
+      else => scenarios.power_loss()
+    }
+
+    wait(1s)
+    second = sit()
+    expect shown(second).contains("Lesson 11:") and shown(second).contains("Add 4 on the tens rod.")
+    expect report_of(second) == report and read_file_bytes(".soroban") is not none
+  })
+}
+
+test "a pass is saved with the last move, before Enter" with scenarios {
+  at_home(() => {
+    first = sit()
+    _ = pick(first, 7)
+    for _ in 0..6 {
+      _ = press(first, ["\r"])
+      _ = press(first, [keys_to_solve(Screen.of(frame_of(first)).numbers())])
+    }
+
+    quit(first)
+    second = sit()
+    expect shown(second).contains("Lesson 8:") and press(second, ["\x1b"]).contains("✓  7")
+  })
+}
+
+fn keys_to_solve(numbers: [Int]) -> Text {
+  var keys = "", total = 0
+  for number in numbers {
+    for rod in reverse 0..7 {
+      digit = textbook.digit_of(number, rod)
+      for slide in textbook.slides_for(total, rod, digit) { keys.add(keys_for(slide.move())) }
+      total += digit * 10.pow(rod)
+    }
+  }
+
+  keys
+}
+
+test "a file that isn't a whole record is refused and left alone" with scenarios {
+  at_home(() => {
+    ann = sit("--record ann")
+    _ = pick(ann, 3, then: "3h")
+    whole = read_file_bytes("ann") else panic("nothing was saved")
+    for contents in [copy "hello".bytes, copy whole[..whole.size / 2]] {
+      write_file("bad", contents)
+      expect run_command("--record bad") == refusal("bad isn't a whole record")
+      expect read_file_bytes("bad") == contents
+    }
+  })
+}
+
+test "a record that's in use is refused, but two records are used side by side" with scenarios {
+  at_home(() => {
+    (ann, ben) = (sit("--record ann"), sit("--record ben"))
+    for keys in ["", "1", "h"] {
+      _ = press(ann, [keys])
+      before = read_file_bytes("ann")
+      expect run_command("--record ./ann") == refusal("./ann is in use by another sitting")
+      expect read_file_bytes("ann") == before
+    }
+
+    expect report_of(ben).contains("80 unmet")
+    _ = press(ben, ["13w"])
+    expect report_of(ben).contains("✓ 3 sound    ✗ 0 weak")
+    expect report_of(ann).contains("✓ 1 sound    ✗ 1 weak") and read_file_bytes(".soroban") is none
+  })
+}
+
+test "no sitting gets in while another is starting or saving" with scenarios {
+  at_home(() => simulate(only: [], () => {
+    rivals = List.filled_by(2, _ => start_command("", has_terminal: true))
+    expect becomes_true(1m, () => rivals.any(rival => shown(rival).contains("Lesson")))
+    winner = rivals.find_where(rival => shown(rival).contains("Lesson")) else panic("none started")
+    rivals[winner].type_text("13w")
+    latecomer = start_command("", has_terminal: true)
+    expect latecomer.wait_for_exit(1m) == 1 and rivals[1 - winner].wait_for_exit(1m) == 1
+    expect becomes_true(1m, () => shown(rivals[winner]).contains("That's it"))
+    expect not rivals[winner].terminal_output().contains("isn't saved")
+  }))
+}
+
+test "it refuses to start with no home folder, or a record that can't be read" with scenarios {
+  home = each("UNRELATED=1", "HOME=", "HOME=/nowhere")
+  scenarios.run(main.main, autostart: false, settings: [home], () => {
+    expect run_command("") == refusal("there's no home folder, so name a file with --record")
+    write_file("class/ann", "")
+    expect run_command("--record class")
+      == refusal("can't read the record: \"class\": it's a folder")
+    scenarios.main_host().edit_disk(disk => disk.denied = ["class/ann"])
+    expect run_command("--record class/ann")
+      == refusal("can't read the record: \"class/ann\": access is denied")
+    quit(sit("--record ben"))
+  })
+}
+
+test "while saves fail the screen says so, and a later save has all that they missed"
+    with scenarios {
+  goes_on = each(true, false)
+  at_home(() => {
+    first = sit()
+    expect not pick(first, 3).contains("isn't saved")
+    set_disk_fault(each(:full, :error))
+    hinted = press(first, ["3h"])
+    expect hinted.contains("Press 5.") and hinted.contains("progress isn't saved")
+    expect report_of(first).contains("progress isn't saved")
+
+    set_disk_fault(:ok)
+    solved = press(first, ["5q"])
+    expect solved.contains("That's it: 7.") and solved.contains("progress isn't saved")
+    if goes_on { expect not pick(first, 4).contains("isn't saved") }
+    quit(first)
+
+    second = sit()
+    expect shown(second).contains(if goes_on { "Lesson 4:" } else { "Lesson 3:" })
+    report = report_of(second)
+    lines = report.lines()
+    expect lines[4].contains("+3✓") and lines[8].contains("+4✗") and lines[1].contains("78 unmet")
+  })
+}
