@@ -38,6 +38,8 @@ pub type App {
   }
   // A key that asked for beads which the rod doesn't have leaves nothing to take back.
   claim if @slip is some(move) { @round.attempt.beads.after(move) is not none }
+  // Only a move or a hint can make a skill weak.
+  claim every method except [slide, ask_for_hint] { @record.blames_only(old @record, none) }
 
 pub fn App.new(seed: Int, take record: Record) -> App {
   App { rng: random.new(seed), round: Round.new(record.lesson), record }
@@ -96,8 +98,21 @@ pub spec fn App.answers(self, before: App, move: Move) -> Bool {
     and if is_wrong and work.beads.after(move) is not none { @slip == move } else { @slip is none }
 }
 
+// The skill that the beads call for now.
+pub spec fn App.skill_in_hand(self) -> Skill? { Skill.for_step((try @round.attempt.task()).step) }
+
+// Returns none if the move is right, or only takes a slip back.
+pub spec fn App.skill_missed_by(self, move: Move) -> Skill? {
+  if @slip is none and not @round.attempt.calls_for(move) { @skill_in_hand() } else { none }
+}
+
 pub fn App.slide(edit self, direction: Direction, amount: Amount) {
   claim @answers(old self, Move { rod: old @selected, direction, amount })
+  claim @record.blames_only(old @record, (old self).skill_missed_by(Move {
+    rod: old @selected,
+    direction,
+    amount,
+  }))
 
   // The pupil is looking at the slip's beads, and a move would be judged on other ones.
   if @slip is not none { return @take_back() }
@@ -121,6 +136,7 @@ pub fn App.slide(edit self, direction: Direction, amount: Amount) {
 pub fn App.ask_for_hint(edit self) {
   claim @round.attempt == old @round.attempt
   claim @round.attempt.is_solved() or @remark is :hint(_)
+  claim @record.blames_only(old @record, (old self).skill_in_hand())
 
   if not @round.is_digit_missed and @round.attempt.task() is some(task) {
     @record.count(Skill.for_step(task.step), :miss)

@@ -24,6 +24,8 @@ pub type Record {
 
 pub Record is Bytes { is_saved = true }
 
+claim every record: Record { bytes.try_decode<Record>(bytes.encode(record)) == record }
+
 pub fn Record.new() -> Record {
   Record { lesson: :unit_beads, passed: Set(), standings: Map(), digits_counted: 0 }
 }
@@ -31,6 +33,13 @@ pub fn Record.new() -> Record {
 pub fn Record.state(self, skill: Skill) -> State {
   standing = @standings.get(skill) else return :unmet
   if standing.cleans_due > 0 { :weak } else { :sound }
+}
+
+// No skill is weak that wasn't before, except perhaps this one.
+pub spec fn Record.blames_only(self, before: Record, blamed: Skill?) -> Bool {
+  every known: Skill {
+    @state(known) != :weak or before.state(known) == :weak or blamed == known
+  }
 }
 
 pub fn Record.count(edit self, skill: Skill, outcome: Outcome) {

@@ -11,6 +11,7 @@ import ./lesson { Lesson }
 import ./picture { Highlight, Scene }
 import ./report
 import ./round { Round }
+import ./skill { Skill }
 
 const muted = Style { dim: true }
 const strong = Style { bold: true }
@@ -76,6 +77,10 @@ fn press(edit app: App, key: Key, sees_beads: Bool) -> Bool {
   // Whatever the key, a move is only ever judged on the beads that were drawn when it was pressed.
   claim before judge.mistake(_, judged, _) { judged == scene(old app).beads }
 
+  // Only the pupil's own wrong move or hint makes a skill weak, and only the one that was called
+  // for.
+  claim app.record.blames_only(old app.record, skill_missed_by(old app, key, sees_beads))
+
   // No other key touches the pupil's work, except to go on once the problem is solved.
   claim stroke_for(key, old app.selected) is not none
     or app.round.attempt == (old app).round.attempt
@@ -95,6 +100,12 @@ fn press(edit app: App, key: Key, sees_beads: Bool) -> Bool {
   }
 
   true
+}
+
+spec fn skill_missed_by(app: App, key: Key, sees_beads: Bool) -> Skill? {
+  if not sees_beads { return none }
+  if is_for_hint(key) { return app.skill_in_hand() }
+  app.skill_missed_by(try stroke_for(key, app.selected))
 }
 
 // These three give the keys as README.md does. They mustn't use the program's own table.

@@ -2,7 +2,6 @@
 import random { Rng }
 import ./helpers { keys_for, showing, skill_of }
 import ./record { Record, State }
-import ./skill
 import ./screen { Screen, green, red }
 import ./textbook { Slide }
 

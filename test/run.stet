@@ -62,4 +62,5 @@ fn start_another(text: Str) {
   terminal = Exec.stream(child, :input) else panic("it has no terminal")
   var screen = tui.Pane.new(80, 24, 0)
   wait_for(terminal, edit screen, text)
+  _ = take child
 }
