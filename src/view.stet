@@ -324,17 +324,27 @@ fn lesson_menu(edit app: App, menu: Menu) {
     if menu.page is :nothing_to_drill { ui.text("There's nothing to drill.", style: strong) }
 
     if ui.is_pressed(:enter, help: "begin") { app.begin(chosen) }
-    if ui.is_pressed(:char('r'), help: "report") or ui.is_pressed(:char('R')) {
+    if ui.is_pressed(:char('r')) or ui.is_pressed(:char('R')) {
       app.menu = Menu { cursor: chosen, page: :report }
     }
 
-    if ui.is_pressed(:char('d'), help: "drill") or ui.is_pressed(:char('D')) {
+    if ui.is_pressed(:char('d')) or ui.is_pressed(:char('D')) {
       if not app.begin_drill() { app.menu = Menu { cursor: chosen, page: :nothing_to_drill } }
     }
 
     if ui.is_pressed(:escape, help: "back") { app.menu = none }
     if ui.is_pressed(:char('q'), help: "quit") or ui.is_pressed(:char('Q')) { ui.quit() }
-    ui.key_help()
+
+    // All five keys don't fit on one line, and wrapping would part a key from its word.
+    ui.column(() => {
+      ui.key_help()
+      ui.styled_text([
+        Run { text: "r", style: strong },
+        Run { text: " report  ", style: muted },
+        Run { text: "d", style: strong },
+        Run { text: " drill", style: muted },
+      ])
+    })
   })
 }
 

@@ -686,7 +686,7 @@ test "Esc returns from the report to the list, and the work in hand is untouched
   var pupil = Pupil.in_lesson(3)
   working = pupil.types("35n")
   listed = pupil.types(escape + down)
-  expect listed.contains("r report")
+  expect listed.contains("r report") and listed.contains("enter begin  escape back  q quit")
   shown = pupil.types("r")
   expect pupil.types("mq1hd\r") == shown and not pupil.session.has_quit()
   expect pupil.types(escape) == listed and pupil.types(escape) == working
