@@ -65,6 +65,8 @@ None.
   skill then first in line, which the heading names, and has two to four numbers.
 - A drill ends early if the line is empty when a problem is solved. The trainer then gives the score
   and how many skills wait, and going on begins the pupil's lesson afresh. A drill passes no lesson.
+- A drill's problems are the size of the skill's lesson's easier or harder ones, in any order. During
+  a drill, the list opens at the pupil's lesson.
 - With an empty line, `d` only says that there's nothing to drill.
 
 ### The record
@@ -76,3 +78,9 @@ None.
   standard error, exits with 1, and leaves the file as it was.
 - If a save fails, practice goes on, and the screen says that progress isn't saved until a later
   save works.
+- A failed save is tried again at the next change, and when the program ends.
+- A record that can be read but not written still opens, and so does a `--record` file that can't be
+  created. Its saves fail, and it doesn't count as in use, until it can be written.
+- There's no home folder if HOME is unset or empty, or names a folder that isn't there.
+- If the file is removed during a sitting, the next save makes it again. If a file with other
+  contents takes its place, saves fail, so that nobody's progress is overwritten.

@@ -15,7 +15,7 @@ It looks best in a terminal of at least 80 by 24, with UTF-8 and 256 colors.
 | `q w e r t y u i o` | Slide the amount on the key above away from the bar |
 | `h` or `?` | Show the next move |
 | Enter or Space | Go on, once the problem is solved |
-| Esc | List the lessons. There, `q` quits |
+| Esc | List the lessons. There, `r` shows the report, `d` begins a drill and `q` quits |
 
 To add four to three, press Esc, pick lesson 3 and type `3`. Then type `5` `q` to bring down the five
 and take away one, or `q` `5`.
@@ -26,6 +26,21 @@ key that slides beads. That key does nothing else.
 Twelve lessons climb from direct moves through complements of five, of ten and of both, to carries
 that run into a nine, borrows from a zero and mixed sums. Each has six problems. Solve four with no
 wrong move and no hint, and the next lesson follows.
+
+## Skills, drills and the record
+A skill is a signed digit with the lesson whose technique it calls for, so 3 + 4 is lesson 3's +4,
+and 8 + 4 is lesson 5's +4. The report shows all 80. A skill is unmet (`·`) until it has counted, weak
+(`✗`) from a wrong move or a hint until it's done cleanly three times in a row, and otherwise sound
+(`✓`). A drill sets up to six problems: for weak skills first, and then for the unmet ones of lessons
+that you've passed.
+
+Your ticks, skills and lesson are saved as they change, in `.soroban` in your home folder. To share a
+machine, give each pupil a file:
+
+    tmp/main --record ann
+
+The program won't start on a file that it can't read, that isn't a whole record or that another
+sitting is using. If a save fails, practice goes on with a warning at the top right.
 
 ## What's proved
 - When the trainer calls a problem solved, the beads show the sum of its numbers.
@@ -47,16 +62,24 @@ wrong move and no hint, and the next lesson follows.
 - Until a problem is solved `h` gives a move that passes, and a hint is gone before it can go stale.
   Each right move leaves fewer slides to make, so following the hints finishes the problem.
 - Beginning a lesson sets a problem of that lesson on a clear abacus. Going on stays in the lesson
-  until it's passed, and then leads only to the next.
+  until it's passed, and then leads only to the next. From a drill, the only lesson that it leads to
+  is the pupil's.
+- While the abacus isn't drawn, the keys for beads and for a hint change nothing.
+- Only a wrong move or a hint makes a skill weak, and only the skill of the digit being worked. That
+  skill's lesson is the first in which the beads may have to move as they do for that digit.
+- A record that's turned into bytes reads back the same. The file and its checksum are only tested.
 
 The proofs start from a key that's been handed to the trainer, with the list of lessons closed. They
-stop at which beads to draw and which mistake or hint to tell of. Most say nothing of a call that
-panics or never returns, though judging a move and finding a hint are proved not to panic.
+take the screen's word for whether the abacus is drawn, and what they say of keys for beads and hints
+is for when it is, unless they say otherwise. They stop at which beads to draw and which mistake or
+hint to tell of. Most say nothing of a call that panics or never returns, though judging a move and
+finding a hint are proved not to panic.
 
 ## What's checked at run time
 No problem needs the five bead, a complement or a long carry before the lesson that teaches it. The
 code works through every problem before setting it, and throws away any that goes too far. It's
-proved that this check is right, and that no problem gets past it.
+proved that this check is right, and that no problem gets past it. In the same way, a drill's problem
+is checked to use the skill that it's set for, and nothing from after that skill's lesson.
 
 ## What's only tested
 - What's on the screen: the column with its signs and the digit being worked, the beads and their
@@ -69,14 +92,21 @@ proved that this check is right, and that no problem gets past it.
   timer that takes a wrong move back. That red beads stay while a rod is picked or the list is
   opened, and that a key acts on the beads in the drawn cells.
 - That a fresh problem is always found, the pass mark and the pacing of lessons.
+- That keys are ignored in just those windows that don't draw the abacus.
+- That each digit counts once, the three cleans, the order of the line, and the report.
+- Which skill a drill picks and names, the size of its problems, and when it ends.
+- The record's file: that each change is saved, that it survives a kill or a power cut, that a damaged
+  one or a second sitting is refused, and the warning while saves fail.
 
 ## Where things are
 | In src/ | What it has |
 |-|-|
 | abacus, step, judge | The beads, one digit's technique, and whether a move belongs to it |
 | lesson, problem, setter | What each lesson allows, a checked problem, and making one up |
-| attempt, round, app | The pupil's work on a problem, in a lesson and in a sitting |
-| coach, keys, picture, view, main | The words, the keys and the screen |
+| attempt, round, app | The pupil's work on a problem, in a lesson or a drill, and in a sitting |
+| skill, record | The 80 skills, and what's remembered of a pupil |
+| record_file, saver | The record's file and its lock, and when it's saved |
+| coach, keys, picture, report, view, main | The words, the keys and the screen |
 
 Three files in src/ only serve the tests. textbook.tests is a separate model of the technique,
 screen.tests reads a drawn screen, and helpers.tests has short ways to write beads and moves.
