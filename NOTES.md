@@ -1,7 +1,10 @@
 # Notes
 
 ## Open questions about the spec
-None.
+- What should a lesson bring back if the skill that's first in line is from a later lesson? The ticket
+  asks for the first in line in all twelve lessons, but SPEC.md and rule 4 forbid that problem. So
+  the lesson passes over such skills, which keep their place in line, and brings back the first weak
+  one from this lesson or an earlier one. The other choice would be to bring back nothing then.
 
 ## Rules that must always hold
 1. If the trainer passes all my moves, the beads end up showing the right answer.
@@ -18,6 +21,8 @@ None.
    that skill's.
 10. However the program stops, my record opens next time, lacking at most the last change if saves
     were working.
+11. A problem that's said to bring a skill back really uses that skill.
+12. A skill is only brought back if it's weak when the problem is set.
 
 ## Other rules
 - The moves for one digit pass in any order, even where a half of a complement takes several, as in
@@ -68,6 +73,16 @@ None.
 - A drill's problems are the size of the skill's lesson's easier or harder ones, in any order. During
   a drill, the list opens at the pupil's lesson.
 - With an empty line, `d` only says that there's nothing to drill.
+
+### Bringing a skill back
+- The fourth problem of a lesson's round brings back the weak skill that's first in line when it's
+  set, leaving out those of later lessons. With no such skill, it's an ordinary problem. A drill
+  brings nothing back.
+- It's one of the lesson's larger problems in every other way, and is marked and counted like them.
+  One digit may serve for both the skill and the lesson's own technique.
+- "This one brings back lesson 3's +4." stands under the instruction, and above any "Good.", until
+  the problem is solved, even if the skill turns sound on the way. It gives way to a correction or
+  a hint.
 
 ### The record
 - It holds the ticks, all that's known of skills, and the pupil's lesson: the one last begun, or the
