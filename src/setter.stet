@@ -12,13 +12,21 @@ pub type Level = easier | harder
 // How much likelier a step is to be picked if it practices the lesson's own technique.
 const drill_weight = 5.0
 
-// Returns a problem that uses the lesson's own technique at least once.
-pub fn make_up(edit rng: Rng, lesson: Lesson, level: Level) -> Problem {
+// The same for a skill that the problem still lacks. The beads seldom call for some skills, such as
+// lesson 7's +1, and letting those chances go by would make the search long enough to notice.
+const lacking_weight = 100.0
+
+// Returns a problem that uses the lesson's own technique at least once, and any wanted skill too.
+// An easier problem may have no room for both.
+pub fn make_up(edit rng: Rng, lesson: Lesson, level: Level, wanted: Skill? = none) -> Problem {
+  require if wanted is some(skill) { level is :harder and skill.is_allowed_in(lesson) }
   claim result.lesson == lesson and result.tasks.any(task => lesson.drills(task.step))
+  claim if wanted is some(skill) { result.calls_for(skill) }
 
   loop {
-    terms = propose(edit rng, lesson, level) else continue
+    terms = propose(edit rng, lesson, level, wanted) else continue
     problem = Problem.of(lesson, terms) else continue
+    if wanted is some(skill) and not problem.calls_for(skill) { continue }
     if problem.tasks.any(task => lesson.drills(task.step)) and not is_dull(terms) { return problem }
   }
 }
@@ -39,10 +47,10 @@ pub fn make_up_for(edit rng: Rng, skill: Skill) -> Problem {
 fn is_dull(terms: [Term]) -> Bool { terms.sum() == 0 or terms.any(term => terms.has(-term)) }
 
 // Returns none at a dead end, such as a full rod in a lesson that has no carries.
-fn propose(edit rng: Rng, lesson: Lesson, level: Level) -> List<Term>? {
+fn propose(edit rng: Rng, lesson: Lesson, level: Level, wanted: Skill? = none) -> List<Term>? {
   extra = if level is :harder { 1 } else { 0 }
   top_rod = lesson.digits + extra - 1
-  var beads = Abacus {}, terms = List<Term>()
+  var beads = Abacus {}, terms = List<Term>(), lacking = wanted
   for _ in 0..lesson.terms + extra {
     direction: Direction = if terms.is_empty() or rng.chance(0.5) { :add } else { :subtract }
     first_rod = if terms.is_empty() or rng.chance(0.7) { top_rod } else { max(top_rod - 1, 0) }
@@ -50,7 +58,8 @@ fn propose(edit rng: Rng, lesson: Lesson, level: Level) -> List<Term>? {
     for rod in reverse 0..=first_rod {
       is_zero = rod < first_rod and rng.chance(0.1)
       if is_zero { continue }
-      step = try pick_step(edit rng, lesson, beads, rod, direction)
+      step = try pick_step(edit rng, lesson, beads, rod, direction, lacking)
+      if lacking == Skill.for_step(step) { lacking = none }
       size += step.amount * place_value(rod)
       beads = step.after
     }
@@ -67,6 +76,7 @@ fn pick_step(
   beads: Abacus,
   rod: Rod,
   direction: Direction,
+  lacking: Skill?,
 ) -> Step? {
   var steps = List<Step>()
   for amount in 1..=9 {
@@ -75,6 +85,10 @@ fn pick_step(
     }
   }
 
-  weights = steps.map(step => if lesson.drills(step) { drill_weight } else { 1.0 })
+  weights = steps.map(step => {
+    if lacking == Skill.for_step(step) { return lacking_weight }
+    if lesson.drills(step) { drill_weight } else { 1.0 }
+  })
+
   steps[try rng.weighted(weights)]
 }

@@ -43,3 +43,19 @@ test "every skill has more than enough problems for a drill, and they keep the r
     seen.add(terms)
   }
 }
+
+// Three problems come before the one that brings a skill back, so four are enough for a fresh one.
+test "a lesson's harder problems have room for any of its own or an earlier lesson's skills" {
+  chosen = each(Lesson.all)
+  wanted = each(skill.all.filter(known => known.lesson.number() <= chosen.number()))
+  var rng = random.new(4), seen = Set<List<Term>>()
+  ordinary = make_up(edit rng, chosen, :harder).terms
+  while seen.size < 4 {
+    terms = make_up(edit rng, chosen, :harder, wanted).terms
+    expect skills_needed(terms).has((wanted.lesson.number(), wanted.digit))
+    expect chosen.is_review or lessons_needed(terms).max() == chosen.number()
+    expect terms.size == ordinary.size and "{terms[0]}".size == "{ordinary[0]}".size
+    expect terms.sum() > 0 and not terms.any(term => terms.has(-term))
+    seen.add(terms)
+  }
+}
