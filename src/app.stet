@@ -40,6 +40,12 @@ pub type App {
   claim if @slip is some(move) { @round.attempt.beads.after(move) is not none }
   // Only a move or a hint can make a skill weak.
   claim every method except [slide, ask_for_hint] { @record.blames_only(old @record, none) }
+  // A skill is only brought back if it's weak when the problem is set.
+  claim every method {
+    if @round.brought_back is some(skill) and @record.state(skill) is not :weak {
+      (old @round).brought_back == skill and (old @round).attempt.problem == @round.attempt.problem
+    }
+  }
 
 pub fn App.new(seed: Int, take record: Record) -> App {
   App { rng: random.new(seed), round: Round.new(record.lesson), record }
@@ -182,7 +188,11 @@ pub fn App.go_on(edit self) {
     return @begin(if @round.is_drill() { @record.lesson } else { @round.next_lesson() })
   }
 
-  drilled: Skill? = if @round.is_drill() { @record.line()[0] } else { none }
-  @round.set_next_problem(edit @rng, drilled)
+  if @round.is_drill() {
+    @round.set_next_problem(edit @rng, drilled: @record.line()[0])
+  } else {
+    @round.set_next_problem(edit @rng, weak: @record.skill_to_bring_back(@round.lesson()))
+  }
+
   @remark = :new_problem
 }

@@ -4,6 +4,7 @@ import ./judge { Mistake }
 import ./keys
 import ./lesson { Lesson }
 import ./round { Round }
+import ./skill { Skill }
 import ./step { Step }
 
 pub table introduction(lesson: Lesson) -> Str {
@@ -20,6 +21,8 @@ pub table introduction(lesson: Lesson) -> Str {
   :long_sums          => "Now any technique may come up. Work each number from left to right, and let the beads tell you which one to use."
   :large_numbers      => "Every rod works the same way. The dots on the bar mark the ones, the thousands and the millions."
 }
+
+pub fn reminder(brought_back: Skill) -> Text { "This one brings back {brought_back.title()}." }
 
 // Sums up a round that's over, and says what comes next.
 pub fn summary(finished: Round) -> Text {

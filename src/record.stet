@@ -69,6 +69,13 @@ pub fn Record.line(self) -> List<Skill> {
   weak.sorted_by(known => @standings[known].counted_at) + unmet
 }
 
+// Returns the first weak skill in line that a problem of this lesson may use.
+pub fn Record.skill_to_bring_back(self, lesson: Lesson) -> Skill? {
+  claim if result is some(found) { @state(found) is :weak and found.is_allowed_in(lesson) }
+
+  @line().first_where(known => @state(known) is :weak and known.is_allowed_in(lesson))
+}
+
 pub fn Record.begin(edit self, lesson: Lesson) { @lesson = lesson }
 
 pub fn Record.pass(edit self, lesson: Lesson) {

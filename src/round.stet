@@ -1,5 +1,6 @@
-// One run through a lesson: its worked example, two easier problems and three harder ones. Or a
-// drill, in which each problem is set for one skill.
+// One run through a lesson: its worked example, two easier problems and three harder ones, the
+// first of which may bring back a weak skill. Or a drill, in which each problem is set for one
+// skill.
 import random { Rng }
 import ./abacus { Move }
 import ./attempt { Attempt, Verdict }
@@ -10,6 +11,7 @@ import ./skill { Skill }
 
 pub const problem_count = 6
 const first_harder = 3
+const brings_back_at = 3
 
 // How many problems have to be solved with no wrong move and no hint.
 pub const pass_mark = 4
@@ -20,6 +22,8 @@ pub type Round {
   pub readonly attempt: Attempt,
   // In a drill, the skill that this problem is for.
   pub readonly drilled: Skill? = none,
+  // In a lesson, the skill that this problem brings back.
+  pub readonly brought_back: Skill? = none,
   earlier: List<Solved> = [],
   needed_help: Bool = false,
   // Whether the digit that's being worked has had a wrong move or a hint.
@@ -30,6 +34,13 @@ pub type Round {
     @attempt.problem.calls_for(skill)
       and every task in @attempt.problem.tasks { skill.lesson.holds_no_surprise(task.step) }
   }
+  // A problem that brings a skill back uses both that skill and its lesson's own technique.
+  claim if @brought_back is some(skill) {
+    @attempt.problem.calls_for(skill)
+      and @attempt.problem.tasks.any(task => @attempt.problem.lesson.drills(task.step))
+  }
+  // Only the fourth problem of a lesson brings a skill back.
+  claim if @brought_back is not none { @earlier.size == 3 and @drilled is none }
 
 // A lesson's first problem, which its introduction talks the pupil through.
 table example_terms(lesson: Lesson) -> List<Term> {
@@ -111,24 +122,33 @@ pub fn Round.take_hint(edit self) -> Move? {
   move
 }
 
-// A drill has to be given the skill that its next problem is for.
-pub fn Round.set_next_problem(edit self, edit rng: Rng, drilled: Skill? = none) {
+// A drill has to be given the skill that its next problem is for. A lesson may be given a weak
+// skill, which is brought back if the next problem is the one for that.
+pub fn Round.set_next_problem(
+  edit self,
+  edit rng: Rng,
+  drilled: Skill? = none,
+  weak: Skill? = none,
+) {
   require @attempt.is_solved() and not @is_over() and (drilled is not none) == @is_drill()
+  require if weak is some(skill) { not @is_drill() and skill.is_allowed_in(@lesson()) }
+  claim @brought_back == if (old self).marks().size == 3 { weak } else { none }
   claim @drilled == drilled and @attempt.is_untouched()
   claim @is_drill() or @lesson() == (old self).lesson()
 
   @earlier.push(Solved { terms: @attempt.problem.terms, is_clean: not @needed_help })
   @needed_help = false
   level: Level = if @earlier.size < first_harder { :easier } else { :harder }
+  brought_back = if @earlier.size == brings_back_at { weak } else { none }
   loop {
     next = if drilled is some(skill) {
       setter.make_up_for(edit rng, skill)
     } else {
-      setter.make_up(edit rng, @lesson(), level)
+      setter.make_up(edit rng, @lesson(), level, brought_back)
     }
 
     if @earlier.all(solved => solved.terms != next.terms) {
-      (@attempt, @drilled) = (Attempt.new(next), drilled)
+      (@attempt, @drilled, @brought_back) = (Attempt.new(next), drilled, brought_back)
       return
     }
   }

@@ -4,12 +4,16 @@ fn Round.solve(edit self) {
   while @attempt.hint() is some(move) { _ = @play(move) }
 }
 
+fn Round.columns(self) -> List<List<Term>> {
+  @earlier.map(solved => solved.terms) + [@attempt.problem.terms]
+}
+
 // Plays a whole round, and takes a hint in as many problems as `hints` says.
-fn played(chosen: Lesson, hints: Int, seed: Int = 1) -> Round {
+fn played(chosen: Lesson, hints: Int, seed: Int = 1, weak: Skill? = none) -> Round {
   var rng = random.new(seed), current = Round.new(chosen)
   for position in 0..problem_count {
     expect not current.is_over() and not current.is_passed()
-    if position > 0 { current.set_next_problem(edit rng) }
+    if position > 0 { current.set_next_problem(edit rng, weak: weak) }
     if position < hints { _ = current.take_hint() }
     current.solve()
   }
@@ -40,8 +44,7 @@ test "a wrong move counts as help, but a hint after the answer doesn't" {
 
 test "no problem comes twice in a round" (chosen: Lesson, seed: Int) {
   done = played(chosen, 0, seed)
-  columns = done.earlier.map(solved => solved.terms) + [done.attempt.problem.terms]
-  expect done.is_passed() and Set.of(columns).size == problem_count
+  expect done.is_passed() and Set.of(done.columns()).size == problem_count
 }
 
 test "the last three problems have one more number, and start with one more digit" (
@@ -66,4 +69,19 @@ test "no problem comes twice in a drill, even of one skill" (seed: Int) {
   }
 
   expect columns.size == 6 and current.is_over() and not current.is_passed()
+}
+
+test "a round that brings a skill back keeps its sizes, and has no problem twice" (
+  chosen: Lesson,
+  seed: Int,
+) {
+  var rng = random.new(seed)
+  allowed = skill.all.filter(known => known.lesson.number() <= chosen.number())
+  columns = played(chosen, 0, seed, allowed[rng.below(allowed.size)]).columns()
+  ordinary = played(chosen, 0, seed).columns()
+  expect Set.of(columns).size == 6 and columns[..3] == ordinary[..3]
+  for position, terms in columns {
+    expect terms.size == ordinary[position].size
+    expect "{terms[0]}".size == "{ordinary[position][0]}".size
+  }
 }

@@ -51,3 +51,5 @@ pub fn Skill.for_step(step: Step) -> Skill {
 pub fn Skill.is_allowed_in(self, lesson: Lesson) -> Bool { @lesson.number() <= lesson.number() }
 
 pub fn Skill.signed_digit(self) -> Text { "{if @digit < 0 { "−" } else { "+" }}{@digit.abs()}" }
+
+pub fn Skill.title(self) -> Text { "lesson {@lesson.number()}'s {@signed_digit()}" }

@@ -164,7 +164,7 @@ fn press_letter(edit app: App, letter: Char, sees_beads: Bool) -> Bool {
 // There's a mark for each problem: full if it was solved without help, and hollow if with it.
 fn heading(app: App) {
   title = if app.round.drilled is some(drilled) {
-    "Drill: lesson {drilled.lesson.number()}'s {drilled.signed_digit()}"
+    "Drill: {drilled.title()}"
   } else {
     "Lesson {app.round.lesson().number()}: {app.round.lesson().title}"
   }
@@ -287,11 +287,11 @@ fn trainer(app: App) -> List<Paragraph> {
   }
 
   remark: List<Paragraph> = match app.remark {
-    :new_problem => introduction(app.round)
+    :new_problem => reminder(app.round) + introduction(app.round)
     :judged(_, :step_goes_on | :step_done | :solved) => {
       is_halfway = app.remark is :judged(_, :step_goes_on)
       good = paragraph(if is_halfway { "Good. Now the rest of it." } else { "Good." }, praise)
-      [good] + introduction(app.round)
+      reminder(app.round) + [good] + introduction(app.round)
     }
     :judged(move, :wrong(mistake)) => {
       correction = coach.correction(task.step, app.round.attempt.beads, move, mistake)
@@ -304,6 +304,10 @@ fn trainer(app: App) -> List<Paragraph> {
   }
 
   [paragraph(coach.instruction(task.step), strong), paragraph(" ")] + remark
+}
+
+fn reminder(current: Round) -> List<Paragraph> {
+  if current.brought_back is some(weak) { [paragraph(coach.reminder(weak))] } else { [] }
 }
 
 fn introduction(current: Round) -> List<Paragraph> {
