@@ -76,6 +76,8 @@ pub fn App.begin_drill(edit self) -> Bool {
 }
 
 fn App.start(edit self, take fresh: Round) {
+  require fresh.brought_back is none
+
   @round = fresh
   @selected = 0
   @remark = :new_problem
@@ -181,6 +183,13 @@ pub fn App.go_on(edit self) {
     @round.lesson().number() == min((old @round).lesson().number() + 1, Lesson.all.size)
   } else {
     @round.lesson() == (old @round).lesson()
+  }
+
+  // A lesson's fourth problem brings a skill back whenever there's one to bring.
+  claim if not (old @round).is_drill()
+      and (old @round).attempt.is_solved()
+      and (old @round).marks().size == 3 {
+    @round.brought_back == (old @record).skill_to_bring_back((old @round).lesson())
   }
 
   if not @round.attempt.is_solved() { return }

@@ -73,6 +73,13 @@ pub fn Record.line(self) -> List<Skill> {
 pub fn Record.skill_to_bring_back(self, lesson: Lesson) -> Skill? {
   claim if result is some(found) { @state(found) is :weak and found.is_allowed_in(lesson) }
 
+  // No weak skill of this lesson or an earlier one is overlooked, or has waited longer.
+  claim every known: Skill {
+    if @state(known) is :weak and known.lesson.number() <= lesson.number() {
+      result is some(found) and @standings[found].counted_at <= @standings[known].counted_at
+    }
+  }
+
   @line().first_where(known => @state(known) is :weak and known.is_allowed_in(lesson))
 }
 

@@ -137,7 +137,7 @@ pub fn Round.set_next_problem(
   claim @is_drill() or @lesson() == (old self).lesson()
 
   @earlier.push(Solved { terms: @attempt.problem.terms, is_clean: not @needed_help })
-  @needed_help = false
+  (@needed_help, @brought_back) = (false, none)
   level: Level = if @earlier.size < first_harder { :easier } else { :harder }
   brought_back = if @earlier.size == brings_back_at { weak } else { none }
   loop {
