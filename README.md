@@ -34,6 +34,11 @@ and 8 + 4 is lesson 5's +4. The report shows all 80. A skill is unmet (`·`) unt
 (`✓`). A drill sets up to six problems: for weak skills first, and then for the unmet ones of lessons
 that you've passed.
 
+Lessons help with weak skills too. The fourth problem of each round uses the weak skill that has gone
+longest without coming up, and the trainer says so: "This one brings back lesson 3's +4." It still
+practices the lesson's own technique, and counts toward the pass like any other. A lesson never brings
+back a later lesson's skill. It takes the next weak one, and with none left sets an ordinary problem.
+
 Your ticks, skills and lesson are saved as they change, in `.soroban` in your home folder. To share a
 machine, give each pupil a file:
 
@@ -67,6 +72,9 @@ sitting is using. If a save fails, practice goes on with a warning at the top ri
 - While the abacus isn't drawn, the keys for beads and for a hint change nothing.
 - Only a wrong move or a hint makes a skill weak, and only the skill of the digit being worked. That
   skill's lesson is the first in which the beads may have to move as they do for that digit.
+- Only a lesson's fourth problem brings a skill back, and only one that's weak when the problem is
+  set. It does so whenever a skill of that lesson or an earlier one is weak, and takes the one of
+  those that the record says was last counted longest ago.
 - A record that's turned into bytes reads back the same. The file and its checksum are only tested.
 
 The proofs start from a key that's been handed to the trainer, with the list of lessons closed. They
@@ -79,7 +87,8 @@ finding a hint are proved not to panic.
 No problem needs the five bead, a complement or a long carry before the lesson that teaches it. The
 code works through every problem before setting it, and throws away any that goes too far. It's
 proved that this check is right, and that no problem gets past it. In the same way, a drill's problem
-is checked to use the skill that it's set for, and nothing from after that skill's lesson.
+is checked to use the skill that it's set for, and nothing from after that skill's lesson. A problem
+that brings a skill back is checked to use that skill and, in lessons 1 to 10, the lesson's technique.
 
 ## What's only tested
 - What's on the screen: the column with its signs and the digit being worked, the beads and their
@@ -95,6 +104,9 @@ is checked to use the skill that it's set for, and nothing from after that skill
 - That keys are ignored in just those windows that don't draw the abacus.
 - That each digit counts once, the three cleans, the order of the line, and the report.
 - Which skill a drill picks and names, the size of its problems, and when it ends.
+- The sentence that names a skill that's brought back, and when it's shown. That problem's size, that
+  it differs from the round's others, and that one is found for each skill that a lesson may bring
+  back. How soon it's found was only timed by hand: some 6 ms on average for the rarest.
 - The record's file: that each change is saved, that it survives a kill or a power cut, that a damaged
   one or a second sitting is refused, and the warning while saves fail.
 
