@@ -49,39 +49,39 @@ sitting is using. If a save fails, practice goes on with a warning at the top ri
 
 ## What's proved
 - When the trainer calls a problem solved, the beads show the sum of its numbers.
-- A problem's steps are the digits of its numbers, from the top down and from left to right, each
-  with its number's sign. Only zeros are left out.
-- Each digit is judged from the beads that the digit before it left on the rods. A move passes
-  exactly if it's made of the textbook's slides for those beads, and they haven't been made yet.
-  That holds on every rod, however far a carry or a borrow runs. Those slides give the digit's
-  result.
+- You work every digit of a problem but its zeros, from the top down and from left to right, each
+  with its number's sign.
+- Each digit is judged from the beads that the digit before it left. A move passes exactly if the
+  technique for those beads calls for it and you haven't made it yet, however far a carry or a borrow
+  runs. Together, those moves add or subtract the digit.
 - Both halves of a complement of five or of ten pass in either order. Where a digit takes more
   moves, making one right move never spoils a right move of other beads.
-- Each letter and digit in the first three rows of keys above picks that rod, or has that move
-  judged on the picked rod. But while beads are marked as wrong, a key that slides beads takes them
-  back and changes nothing else. No other key changes the work on an unsolved problem.
-- A move is only ever judged on the beads that go to be drawn just before its key is handled.
-- A wrong move changes nothing in the pupil's work, and the trainer has a mistake to explain, found
-  on the beads as they stand. The beads that go to be drawn are the pupil's own, except while that
-  move is shown, when those it slid are marked. Taking it back leaves the work as it was.
-- Until a problem is solved `h` gives a move that passes, and a hint is gone before it can go stale.
-  Each right move leaves fewer slides to make, so following the hints finishes the problem.
+- The letters and digits for rods and beads do what the table above says. But while beads are red, a
+  key that slides beads only takes them back. No other key changes your beads or your place in an
+  unsolved problem.
+- A wrong move changes neither your beads nor your place, and the trainer has a mistake to explain.
+  The abacus shows your own beads, except while it shows that move in red.
+- A move is judged on the beads that the abacus shows when its key is read. Over a slow link, that
+  may be later than when you pressed it.
+- Until a problem is solved, `h` gives a move that passes, and a hint stays only while its move is
+  right. Following the hints finishes the problem.
+- While the window is too small for the abacus, the keys for beads and for a hint change nothing.
 - Beginning a lesson sets a problem of that lesson on a clear abacus. Going on stays in the lesson
-  until it's passed, and then leads only to the next. From a drill, the only lesson that it leads to
-  is the pupil's.
-- While the abacus isn't drawn, the keys for beads and for a hint change nothing.
-- Only a wrong move or a hint makes a skill weak, and only the skill of the digit being worked. That
-  skill's lesson is the first in which the beads may have to move as they do for that digit.
+  until it's passed, and then leads to the next, if there is one. A drill leads to no lesson but yours.
+- Only a wrong move or a hint makes a skill weak, and only the skill that the beads called for.
 - Only a lesson's fourth problem brings a skill back, and only one that's weak when the problem is
-  set. It does so whenever a skill of that lesson or an earlier one is weak, and takes the one of
-  those that the record says was last counted longest ago.
-- A record that's turned into bytes reads back the same. The file and its checksum are only tested.
+  set. It does so whenever a skill of that lesson or an earlier one is weak.
+- Of those weak skills, it takes the one that has waited longest according to your record. That the
+  record keeps track of the waiting correctly is only tested.
+- A record that's turned into bytes for saving reads back the same from those bytes.
 
-The proofs start from a key that's been handed to the trainer, with the list of lessons closed. They
-take the screen's word for whether the abacus is drawn, and what they say of keys for beads and hints
-is for when it is, unless they say otherwise. They stop at which beads to draw and which mistake or
-hint to tell of. Most say nothing of a call that panics or never returns, though judging a move and
-finding a hint are proved not to panic.
+These rules share some limits:
+- They cover what the trainer does with a key, and what it decides to show. Reading the keyboard,
+  drawing the screen, the trainer's words and the record's file are only tested.
+- The rules about keys are for when the list of lessons is closed and, unless they say otherwise, the
+  window is large enough for the abacus.
+- They don't rule out a crash or a hang, though judging a move and finding a hint are proved not to
+  crash.
 
 ## What's checked at run time
 No problem needs the five bead, a complement or a long carry before the lesson that teaches it. The
@@ -102,7 +102,9 @@ that brings a skill back is checked to use that skill and, in lessons 1 to 10, t
   opened, and that a key acts on the beads in the drawn cells.
 - That a fresh problem is always found, the pass mark and the pacing of lessons.
 - That keys are ignored in just those windows that don't draw the abacus.
-- That each digit counts once, the three cleans, the order of the line, and the report.
+- That each digit counts once toward its skill, that a wrong move or a hint always makes the skill
+  weak, and that doing it cleanly three times makes it sound. The order in which skills wait, and the
+  report.
 - Which skill a drill picks and names, the size of its problems, and when it ends.
 - The sentence that names a skill that's brought back, and when it's shown. That problem's size, that
   it differs from the round's others, and that one is found for each skill that a lesson may bring
