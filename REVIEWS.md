@@ -44,3 +44,44 @@ All of it was on the built program, in a pseudo-terminal. Nothing else went wron
 - A record cut at every byte, damaged at every byte, doubled, zeroed or of 2 MB. One that's removed or
   replaced while in use, a second sitting, links, a pipe, a folder, odd names and odd values of HOME.
 - Not tried: a full disk, a power cut, or a file that permissions forbid reading or writing.
+
+## 2027-01-06, second review, at 72eb209
+The code is as it was for the review above, so its two bugs are still open.
+
+### Bugs
+1. **Minor: on a slow disk, a wrong move is shown in red too briefly to see.**
+   - Input: make each sync take 0.4 s, as on a slow memory stick, with
+     `strace -f -o /dev/null -e inject=fsync:delay_exit=400000 tmp/main --record new`.
+     Pick lesson 3, type `3`, wait until it's drawn, and type the wrong move `1`.
+   - Right: the bead is red for about 0.9 s once it's drawn. NOTES.md: "A wrong move stays on the rods
+     in red for just under a second, or until a hint or a key that slides beads."
+   - Seen: the bead turned red 0.81 s after the key, and went back 0.10 s later. It was red for 0.9 s
+     with no delay, 0.8 s with syncs of 0.05 s, 0.5 s with 0.2 s, and under 1 ms with 0.6 s. The
+     explanation stays, and no work is lost.
+
+### For the owner to decide
+Each of these was seen.
+- A left arrow that a slow link splits can end the round. On a new record, press `h` and solve three
+  problems. Send the arrow's Esc, and its `[D` 80 ms later. The list opens, `D` begins a drill, and
+  after the drill the lesson starts afresh without its three marks. A gap of 30 ms is fine. This
+  follows from the 50 ms in NOTES.md, and from `d` leaving a round without asking.
+- At 80 by 24, "Your progress isn't saved" covers the sixth mark of lesson 8, as with
+  `--record no/such`. The trainer still gives the score.
+- A record that may be written can't be saved if its folder may not be, or if it's another user's file
+  in a sticky folder. So a teacher can't hand out writable files in a locked folder. The screen warns.
+- A save makes a new file. A hard link to the record keeps the old progress, and can then be opened by
+  a second sitting. Another user's writable record becomes the file of whoever saved it.
+
+### What was tried
+All of it was on the built program, in a pseudo-terminal. Nothing else went wrong.
+- A full disk and failed writes, syncs and renames, injected once or for good, and a limit on file
+  size. The warning came and went as it should, and the record always opened. A kill at the write, the
+  sync or the rename left the old record, and the next save cleared the temporary file away.
+- Records and folders that permissions forbid reading or writing, and then allow. Links that are made,
+  removed or come alive during a sitting, names of up to 255 bytes, and bad arguments.
+- The last try at a failed save, on `q`, Ctrl-C, SIGTERM, SIGHUP and a closed terminal.
+- The ticket's cases 2, 4, 7 and 8, and a record saved by the program from before the ticket (5bbc2d4).
+- A whole course of twelve lessons, then drills until all 80 skills were sound, and a restart.
+- A correction in 196 window sizes, and the list and the report in small ones. NO_COLOR, other values
+  of TERM, the function keys of other terminals, keypad codes and letters outside ASCII.
+- Not tried: a real power cut, or a network file system.
