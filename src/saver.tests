@@ -186,3 +186,42 @@ test "while saves fail the screen says so, and a later save has all that they mi
     expect lines[4].contains("+3✓") and lines[8].contains("+4✗") and lines[1].contains("78 unmet")
   })
 }
+
+const warning = "Your progress isn't saved"
+
+// Returns a record on lesson 9, with one sound skill and one weak one.
+fn make_backup() -> List<u8> {
+  sitting = sit("--record backup")
+  _ = pick(sitting, 9, then: "n9m9h")
+  quit(sitting)
+  read_file_bytes("backup") else panic("nothing was saved")
+}
+
+test "a backup that's copied over the record in use is kept" with scenarios {
+  (before, after) = each(("", "1"), ("1", "3"))
+  at_home(() => {
+    (backup, ann) = (make_backup(), sit("--record ann"))
+    _ = press(ann, [before])
+    write_file("ann", backup)
+    expect press(ann, [after]).contains(warning)
+    quit(ann)
+    expect read_file_bytes("ann") == backup and shown(sit("--record ann")).contains("Lesson 9:")
+  })
+}
+
+test "notes that are written over the record are kept until the file is emptied" with scenarios {
+  is_same_size = each(false, true)
+  at_home(() => {
+    ann = sit("--record ann")
+    _ = press(ann, ["1"])
+    saved = read_file_bytes("ann") else panic("nothing was saved")
+    notes = if is_same_size { "x".repeat(saved.size) } else { "my notes\n" }
+    write_file("ann", notes)
+    expect press(ann, ["3"]).contains(warning) and scenarios.read_file("ann") == notes
+
+    write_file("ann", "")
+    expect not press(ann, ["w"]).contains(warning)
+    quit(ann)
+    expect report_of(sit("--record ann")).contains("✓ 3 sound")
+  })
+}
