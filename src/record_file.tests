@@ -128,3 +128,56 @@ test "a record in a missing folder is new, and is saved once the folder is there
   file.save(after_misses(1))
   expect decode(io.read("class/ann")) == after_misses(1)
 }
+
+// What another program may put in the file.
+type Contents = nothing | ours | cut_short | added_to | one_bit_off | a_record(u8) | text | huge
+
+fn Contents.bytes(self, ours: [u8]) -> List<u8> {
+  match self {
+    :nothing => []
+    :ours => copy ours
+    :cut_short => copy ours[..ours.size / 2]
+    :added_to => concat([ours, "\n"])
+    :one_bit_off => List.filled_by(ours.size, at => if at == 0 { ours[at] ^ 1 } else { ours[at] })
+    :a_record(misses) => encode(after_misses(misses % 10))
+    :text => copy "my notes".bytes
+    :huge => List.filled(max_bytes + 1, u8('x'))
+  }
+}
+
+type Meddling = copy_over(Contents) | move_over(Contents) | remove
+
+fn Meddling.make(self, ours: [u8]) {
+  match self {
+    :copy_over(contents) => {
+      file = io.open_to_write("ann")
+      file.resize(0)
+      file.write_at(0, contents.bytes(ours))
+    }
+    :move_over(contents) => io.save("ann", contents.bytes(ours))
+    :remove => io.remove("ann")
+  }
+}
+
+test "a save works exactly if the file is missing, empty or as this sitting left it" (
+  has_record: Bool,
+  before_each_save: List<List<Meddling>>,
+) {
+  run_as_written()
+  if has_record { leave("ann", after_misses(1)) }
+  var (file, record) = open("ann")
+  var ours = io.read("ann")
+  for meddlings in before_each_save {
+    for meddling in meddlings { meddling.make(ours) }
+    found = io.read("ann") catch io.Error { reason: :missing, .. } { [] }
+    record.count(skill_of(3, 4), :miss)
+    if found.is_empty() or found == ours {
+      file.save(record)
+      ours = io.read("ann")
+      expect decode(ours) == record
+    } else {
+      expect file.save(record) fails io.Error { reason: :changed, .. }
+      expect io.read("ann") == found
+    }
+  }
+}
