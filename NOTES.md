@@ -23,6 +23,7 @@
     were working.
 11. A problem that's said to bring a skill back really uses that skill.
 12. A skill is only brought back if it's weak when the problem is set.
+13. A save never overwrites other contents that were put in my record's file before that save began.
 
 ## Other rules
 - The moves for one digit pass in any order, even where a half of a complement takes several, as in
@@ -97,5 +98,6 @@
 - A record that can be read but not written still opens, and so does a `--record` file that can't be
   created. Its saves fail, and it doesn't count as in use, until it can be written.
 - There's no home folder if HOME is unset or empty, or names a folder that isn't there.
-- If the file is removed during a sitting, the next save makes it again. If a file with other
-  contents takes its place, saves fail, so that nobody's progress is overwritten.
+- If the file is removed during a sitting, the next save makes it again. If other contents get into
+  it in any way, whether or not they're a record, every save fails until the file is removed, is
+  empty, or again holds what this sitting last read or wrote.

@@ -47,6 +47,10 @@ machine, give each pupil a file:
 The program won't start on a file that it can't read, that isn't a whole record or that another
 sitting is using. If a save fails, practice goes on with a warning at the top right.
 
+If you put other contents in the file during a sitting, as by restoring a backup, they're kept. Saves
+then fail until the file is removed, is empty or is as the sitting left it. A copy that's made during
+a save itself may go unnoticed, and be overwritten.
+
 ## What's proved
 - When the trainer calls a problem solved, the beads show the sum of its numbers.
 - You work every digit of a problem but its zeros, from the top down and from left to right, each
@@ -110,7 +114,8 @@ that brings a skill back is checked to use that skill and, in lessons 1 to 10, t
   it differs from the round's others, and that one is found for each skill that a lesson may bring
   back. How soon it's found was only timed by hand: some 6 ms on average for the rarest.
 - The record's file: that each change is saved, that it survives a kill or a power cut, that a damaged
-  one or a second sitting is refused, and the warning while saves fail.
+  one or a second sitting is refused, and the warning while saves fail. That a save leaves other
+  contents alone, however they got there.
 
 ## Where things are
 | In src/ | What it has |

@@ -40,12 +40,13 @@ pub fn open(path: Path) -> (RecordFile, Record) {
   (RecordFile { path, locked, contents }, record)
 }
 
+// Fails with :changed if other contents have been put in the file.
 pub fn RecordFile.save(edit self, record: Record) {
-  // If the file was out of this sitting's hands, another may have saved its own progress there.
-  if not (@locked is some(file) and is_at(@path, file)) {
+  if @locked is some(file) and is_at(@path, file) {
+    @refuse_other_contents(file)  // The lock keeps out other sittings, but not other programs.
+  } else {
     found = take_over(@path)
-    contents = read(found)
-    if not contents.is_empty() and contents != @contents { fail found.error(:changed) }
+    @refuse_other_contents(found)
     @locked = found
   }
 
@@ -65,6 +66,11 @@ pub fn RecordFile.save(edit self, record: Record) {
 
   // This comes last, so that the sitting has the new file even if it fails.
   io.sync_parent(target)
+}
+
+fn RecordFile.refuse_other_contents(self, file: io.File) {
+  found = read(file) catch NotARecord(_) { fail file.error(:changed) }
+  if not found.is_empty() and found != @contents { fail file.error(:changed) }
 }
 
 fn take_over(path: Path) -> io.File {
