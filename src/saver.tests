@@ -225,3 +225,40 @@ test "notes that are written over the record are kept until the file is emptied"
     expect report_of(sit("--record ann")).contains("✓ 3 sound")
   })
 }
+
+// The ways to stop a sitting, and the exit code of each with and without unsaved progress.
+table Stop | if_saved: Int | if_unsaved: Int {
+  quit     | 0             | 1
+  ctrl_c   | 130           | 130
+  term     | 143           | 143
+}
+
+// Returns the exit code, and what's left on the terminal once it has been put back.
+fn stop(sitting: HostProcess, way: Stop) -> (Int, Text) {
+  match way {
+    :quit => _ = press(sitting, ["\x1b", "q"])
+    :ctrl_c => sitting.type_text("\x03")
+    :term => sitting.signal(:term)
+  }
+
+  (sitting.wait_for_exit(10s) else panic("it didn't stop"), shown(sitting).trim())
+}
+
+const no_such = "soroban: your progress isn't saved in no/such: no such file or folder"
+
+test "stopping with unsaved progress names the file and the reason" with scenarios {
+  way = each(Stop.all)
+  at_home(() => {
+    expect stop(sit("--record no/such"), way) == (way.if_saved, "")
+
+    lost = sit("--record no/such")
+    _ = press(lost, ["1"])
+    expect stop(lost, way) == (way.if_unsaved, no_such)
+
+    rescued = sit("--record no/such")
+    expect press(rescued, ["1"]).contains(warning)
+    write_file("no/other", "")
+    expect stop(rescued, way) == (way.if_saved, "")
+    expect report_of(sit("--record no/such")).contains("✓ 1 sound")
+  })
+}
