@@ -1,4 +1,6 @@
 // These tests run several sittings of the real main on one simulated machine.
+import file_details
+import io
 import extra/tui
 import server/scenarios {
   CommandResult, HostProcess, becomes_true, read_file_bytes, run_command, set_disk_fault,
@@ -260,5 +262,76 @@ test "stopping with unsaved progress names the file and the reason" with scenari
     write_file("no/other", "")
     expect stop(rescued, way) == (way.if_saved, "")
     expect report_of(sit("--record no/such")).contains("✓ 1 sound")
+  })
+}
+
+table Trouble     | reason: Str {
+  full_disk       | "the disk is full"
+  failing_disk    | "the system reported an error"
+  read_only_file  | "access is denied"
+  locked_folder   | "access is denied"
+  no_folder       | "no such file or folder"
+  folder_in_place | "it's a folder"
+  other_contents  | "it has changed since it was read"
+  other_sitting   | "it's busy"
+}
+
+fn on_disk(change: fn() fails io.Error) {
+  scenarios.main_host().run_function(() => change() catch e { panic("{e}") })
+}
+
+// Makes saves to class/ann fail.
+fn Trouble.cause(self) {
+  match self {
+    :full_disk => set_disk_fault(:full, optional: true)
+    :failing_disk => set_disk_fault(:error, optional: true)
+    :read_only_file => on_disk(() => file_details.chmod("class/ann", 0o444))
+    :locked_folder => on_disk(() => file_details.chmod("class", 0o555))
+    :no_folder => on_disk(() => io.remove_tree("class"))
+    :folder_in_place => on_disk(() => {
+      io.remove("class/ann")
+      io.make_folders("class/ann")
+    })
+    :other_contents => write_file("class/ann", "my notes")
+    :other_sitting => {
+      on_disk(() => io.remove("class/ann"))
+      _ = sit("--record class/ann")
+    }
+  }
+}
+
+test "whatever fails and however a sitting stops, it speaks exactly if progress is lost"
+    with scenarios {
+  (trouble, way, keys) = (each(Trouble.all), each(Stop.all), each("n", "3"))
+  at_home(() => {
+    on_disk(() => io.make_folders("class"))
+    ann = sit("--record class/ann")
+    _ = press(ann, ["1"])
+    trouble.cause()
+    _ = press(ann, [keys])
+
+    // Picking a rod changes nothing in the record.
+    line = "soroban: your progress isn't saved in class/ann: {trouble.reason}"
+    expect stop(ann, way) == if keys == "n" { (way.if_saved, "") } else { (way.if_unsaved, line) }
+  })
+}
+
+test "a move that comes together with Ctrl-C isn't lost without a word" with scenarios {
+  at_home(() => {
+    sitting = sit("--record no/such")
+    sitting.type_text("1\x03")
+    expect sitting.wait_for_exit(1s) == 130 and shown(sitting).trim() == no_such
+  })
+}
+
+test "a save that SIGTERM cuts into is finished, and nothing is said" with scenarios {
+  delay = each(100ms, 700ms)
+  at_home(() => {
+    sitting = sit()
+    set_disk_fault(:slow(600ms))
+    sitting.type_text("1")
+    wait(delay)
+    expect stop(sitting, :term) == (143, "")
+    expect report_of(sit()).contains("✓ 1 sound")
   })
 }
