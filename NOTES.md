@@ -24,6 +24,7 @@
 11. A problem that's said to bring a skill back really uses that skill.
 12. A skill is only brought back if it's weak when the problem is set.
 13. A save never overwrites other contents that were put in my record's file before that save began.
+14. If I quit with progress that isn't saved, I'm told so, and why.
 
 ## Other rules
 - The moves for one digit pass in any order, even where a half of a complement takes several, as in
@@ -95,6 +96,10 @@
 - If a save fails, practice goes on, and the screen says that progress isn't saved until a later
   save works.
 - A failed save is tried again at the next change, and when the program ends.
+- If that last try fails, then once the terminal is put back, a line on standard error begins
+  "soroban: your progress isn't saved" and gives the file and the reason. `q` then exits with 1.
+  Ctrl-C and signals keep their own exit status.
+- There's no last try if every change was saved, even if the file has since been removed or replaced.
 - A record that can be read but not written still opens, and so does a `--record` file that can't be
   created. Its saves fail, and it doesn't count as in use, until it can be written.
 - There's no home folder if HOME is unset or empty, or names a folder that isn't there.

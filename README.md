@@ -45,7 +45,11 @@ machine, give each pupil a file:
     tmp/main --record ann
 
 The program won't start on a file that it can't read, that isn't a whole record or that another
-sitting is using. If a save fails, practice goes on with a warning at the top right.
+sitting is using. If a save fails, practice goes on with a warning at the top right. It's tried again
+at the next change, and when you stop. If that last try fails too, the program says why, and `q`
+exits with 1:
+
+    soroban: your progress isn't saved in no/such: no such file or folder
 
 If you put other contents in the file during a sitting, as by restoring a backup, they're kept. Saves
 then fail until the file is removed, is empty or is as the sitting left it. A copy that's made during
@@ -115,7 +119,7 @@ that brings a skill back is checked to use that skill and, in lessons 1 to 10, t
   back. How soon it's found was only timed by hand: some 6 ms on average for the rarest.
 - The record's file: that each change is saved, that it survives a kill or a power cut, that a damaged
   one or a second sitting is refused, and the warning while saves fail. That a save leaves other
-  contents alone, however they got there.
+  contents alone, however they got there. The line and the exit status when progress is left unsaved.
 
 ## Where things are
 | In src/ | What it has |

@@ -68,17 +68,24 @@ pub fn main() -> u8 {
   }
 
   var app = App.new(Random.below(Int.max_value()), record)
-  ending = with Saving = Saver.new(file, record) {
-    ended = run_on_screen(edit app) catch e {
-      return io.report(1, "soroban: can't use the terminal: {e}")
+  with Saving = Saver.new(file, record) {
+    exit_code = exit_code_for(run_on_screen(edit app)) catch e {
+      io.report(1, "soroban: can't use the terminal: {e}")
     }
 
-    saver.catch_up()  // If the last save failed, this is its last chance.
-    ended
-  }
+    // If the last save failed, this is its last chance.
+    saver.catch_up() catch e {
+      return io.report(
+        if exit_code == 0 { 1 } else { exit_code },
+        "soroban: your progress isn't saved in {path.display()}: {e.reason}",
+      )
+    }
 
-  match ending {
-    :quit => 0
-    :interrupted => 130  // as a shell reports Ctrl-C
+    exit_code
   }
+}
+
+table exit_code_for(ending: ui.Ending) -> u8 {
+  :quit        => 0
+  :interrupted => 130  // as a shell reports Ctrl-C
 }

@@ -30,13 +30,20 @@ fn Saver.is_up_to_date(self) -> Bool { @is_saved }
 
 // Returns whether the file has this record.
 pub fn save_if_changed(record: Record) -> Bool {
-  if Saving.note(record) { catch_up() }
+  if Saving.note(record) {
+    catch_up() catch _ { return false }
+  }
+
   Saving.is_up_to_date()
 }
 
+// Saves the latest record if the file lacks it, and fails if that save does.
 pub fn catch_up() {
   var (file, record) = Saving.borrow_if_behind() else return
-  var is_saved = true
-  file.save(record) catch _ { is_saved = false }
-  Saving.give_back(file, is_saved)
+  file.save(record) catch e {
+    Saving.give_back(file, is_saved: false)
+    fail e
+  }
+
+  Saving.give_back(file, is_saved: true)
 }

@@ -15,8 +15,8 @@ fn at_home(scene: fn()) {
   scenarios.run(main.main, autostart: false, settings: ["HOME=/here"], scene)
 }
 
-fn frame_of(sitting: HostProcess) -> tui.Frame {
-  var pane = tui.Pane.new(80, 24, 0)
+fn frame_of(sitting: HostProcess, columns: Int = 80) -> tui.Frame {
+  var pane = tui.Pane.new(columns, 24, 0)
   _ = pane.push(sitting.terminal_output().bytes)
   pane.frame(0)
 }
@@ -49,10 +49,7 @@ fn report_of(sitting: HostProcess) -> Text {
   report
 }
 
-fn quit(sitting: HostProcess) {
-  _ = press(sitting, ["\x1b", "q"])
-  expect sitting.wait_for_exit(1s) == 0
-}
+fn quit(sitting: HostProcess) { expect stop(sitting, :quit) == (0, "") }
 
 fn refusal(reason: Str) -> CommandResult {
   CommandResult { exit_code: 1, stderr: "soroban: {reason}\n" }
@@ -206,7 +203,8 @@ test "a backup that's copied over the record in use is kept" with scenarios {
     _ = press(ann, [before])
     write_file("ann", backup)
     expect press(ann, [after]).contains(warning)
-    quit(ann)
+    expect stop(ann, :quit)
+      == (1, "soroban: your progress isn't saved in ann: it has changed since it was read")
     expect read_file_bytes("ann") == backup and shown(sit("--record ann")).contains("Lesson 9:")
   })
 }
@@ -243,7 +241,8 @@ fn stop(sitting: HostProcess, way: Stop) -> (Int, Text) {
     :term => sitting.signal(:term)
   }
 
-  (sitting.wait_for_exit(10s) else panic("it didn't stop"), shown(sitting).trim())
+  exit_code = sitting.wait_for_exit(10s) else panic("it didn't stop")
+  (exit_code, frame_of(sitting, columns: 200).text().trim())  // At 80, a long line would wrap.
 }
 
 const no_such = "soroban: your progress isn't saved in no/such: no such file or folder"
