@@ -334,3 +334,22 @@ test "a save that SIGTERM cuts into is finished, and nothing is said" with scena
     expect report_of(sit()).contains("✓ 1 sound")
   })
 }
+
+test "a left arrow that a slow link splits only opens the list" with scenarios {
+  rest = each("[D", "OD")
+  at_home(() => {
+    sitting = sit()
+    _ = pick(sitting, 3, then: "3h")
+    _ = pick(sitting, 1)
+    for _ in 0..3 {
+      _ = press(sitting, [keys_to_solve(Screen.of(frame_of(sitting)).numbers()), "\r"])
+    }
+
+    fourth = shown(sitting)
+    sitting.type_text("\x1b")
+    wait(80ms)
+    listed = press(sitting, [rest])
+    expect listed.contains("Large numbers") and not listed.contains("Drill")
+    expect press(sitting, ["\x1b"]) == fourth and fourth.contains("● ● ● · · ·")
+  })
+}
