@@ -78,3 +78,9 @@ test "each sitting makes up problems of its own" {
 
   expect drawn.size > 1
 }
+
+// Esc and [ that come together are read as Alt-[.
+test "in the list, an arrow whose last byte is late begins no drill" {
+  sitting = after_pressing(["h", "\x1b", each("\x1b[", "\x1bO"), "D"])
+  expect sitting.menu is not none and not sitting.round.is_drill()
+}

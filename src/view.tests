@@ -957,3 +957,50 @@ test "a skill that's brought back counts as usual, and the sentence stays once i
 
   expect moves_once_sound > 0
 }
+
+// Opens the list with a skill waiting, so that d would begin a drill.
+fn Pupil.in_the_list() -> Pupil {
+  var pupil = Pupil()
+  pupil.picks(3, then: "3h" + escape)
+  pupil
+}
+
+test "in the list, no capital does anything straight after [ or O" {
+  var pupil = Pupil.in_the_list()
+  listed = pupil.types("")
+  opener = each("[", "O", "[O", "OO")
+  for capital in "ABCDEFGHIJKLMNOPQRSTUVWXYZ".chars {
+    expect pupil.types("{opener}{capital}") == listed and not pupil.session.has_quit()
+  }
+}
+
+test "a capital works once any other key has followed the [, or in another list" {
+  between = each("D", "x", down, "\t", "\x17", escape + escape, "r" + escape, "r[" + escape)
+  var pupil = Pupil.in_the_list()
+  _ = pupil.types("[" + between)
+  expect pupil.sees(after: "D").heading().starts_with("Drill: lesson 3's +4")
+}
+
+test "D alone begins a drill, as d does after [, and Q alone quits" {
+  var pupil = Pupil.in_the_list()
+  expect pupil.sees(after: each("D", "[d")).heading().starts_with("Drill: lesson 3's +4")
+  _ = pupil.types("O" + escape + "Q")
+  expect pupil.session.has_quit()
+}
+
+// The second pupil types no capitals, and leaves out those that should do nothing.
+test "a capital acts like its small letter, unless it follows [ or O in the same list" {
+  typed = ["[", "O", "D", "R", "Q", "d", "r", down, escape, escape]
+  var rng = random.new(each(0..20))
+  var pupil = Pupil.in_the_list(), plain = Pupil.in_the_list(), previous = ""
+  for _ in 0..30 {
+    key = typed[rng.below(typed.size)]
+    is_listing = plain.types("").contains("Large numbers")
+    is_dropped = previous is "[" | "O" and key is "O" | "D" | "R" | "Q"
+    small = if key == down { down } else { key.lower_ascii() }
+    expect pupil.types(key) == plain.types(if is_dropped { "" } else { small })
+    expect pupil.session.has_quit() == plain.session.has_quit()
+    if plain.session.has_quit() { return }
+    previous = if is_listing { key } else { "" }
+  }
+}
