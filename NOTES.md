@@ -36,6 +36,8 @@
   nothing in red, so the next move is judged at once. Picking a rod is never a wrong move.
 - A key does nothing while Alt is held. A terminal sends Alt as Esc, so Esc and a key that come
   within 50 ms of each other do nothing either.
+- In the list, a capital letter does nothing if the key before it in that same list was `[` or `O`,
+  even with Alt. Coming back from the report starts a new list.
 - A wrong move stays on the rods in red for just under a second, or until a hint or a key that
   slides beads. Picking a rod or opening the list leaves it there.
 - While beads are red, a key that slides beads takes the wrong move back and does nothing else,

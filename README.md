@@ -23,6 +23,11 @@ and take away one, or `q` `5`.
 The beads of a wrong move turn red, and go back after a moment. To put them back sooner, press any
 key that slides beads. That key does nothing else.
 
+A slow link can split an arrow key into Esc and then, say, `[D` or `OD`. So in the list, a capital
+letter straight after `[` or `O` does nothing. Other capitals work, in case Caps Lock is on. The program
+still can't tell what you pressed: a split arrow opens the list, and Esc returns to your work. If the
+list was open already, it closes, and the rest counts as keys for the abacus, where `O` takes away 9.
+
 Twelve lessons climb from direct moves through complements of five, of ten and of both, to carries
 that run into a nine, borrows from a zero and mixed sums. Each has six problems. Solve four with no
 wrong move and no hint, and the next lesson follows.
@@ -107,7 +112,7 @@ that brings a skill back is checked to use that skill and, in lessons 1 to 10, t
   or ask for more room.
 - That keys reach the trainer, and do nothing with Alt. The arrows, the list of lessons, and the
   timer that takes a wrong move back. That red beads stay while a rod is picked or the list is
-  opened, and that a key acts on the beads in the drawn cells.
+  opened, and that a key acts on the beads in the drawn cells. Which capitals the list ignores.
 - That a fresh problem is always found, the pass mark and the pacing of lessons.
 - That keys are ignored in just those windows that don't draw the abacus.
 - That each digit counts once toward its skill, that a wrong move or a hint always makes the skill

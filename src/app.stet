@@ -12,7 +12,13 @@ import ./skill { Skill }
 pub type Remark = new_problem | judged(Move, Verdict) | hint(Move)
 
 // The list of lessons, which keeps its cursor while the report is shown in its place.
-pub data Menu { cursor: Lesson, page: Page = :lessons }
+pub data Menu {
+  cursor: Lesson,
+  page: Page = :lessons,
+  // The last key in this list was [ or O, which is how an arrow's bytes go on after their Esc.
+  may_be_in_arrow: Bool = false,
+}
+
 pub type Page = lessons | nothing_to_drill | report
 
 pub type App {

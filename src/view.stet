@@ -325,6 +325,13 @@ fn lesson_menu(edit app: App, menu: Menu) {
       })
     ]
     app.menu = Menu { ..menu, cursor: chosen }
+    ui.intercept_keys(event => {
+      // Alt makes no difference here, since an arrow that's cut after its [ begins with Alt-[.
+      :key(key, _) = event else return false
+      app.menu = Menu { ..menu, cursor: chosen, may_be_in_arrow: key is :char('[' | 'O') }
+      menu.may_be_in_arrow and key is :char('A'..='Z')
+    })
+
     if menu.page is :nothing_to_drill { ui.text("There's nothing to drill.", style: strong) }
 
     if ui.is_pressed(:enter, help: "begin") { app.begin(chosen) }
