@@ -8,11 +8,11 @@ import server/scenarios {
 }
 import ./helpers { keys_for }
 import ./main
-import ./screen { Screen }
+import ./screen { Screen, red }
 import ./textbook
 
 fn at_home(scene: fn()) {
-  scenarios.run(main.main, autostart: false, settings: ["HOME=/here"], scene)
+  scenarios.run(main.main, autostart: false, settings: ["HOME=/here", "TERM=xterm-256color"], scene)
 }
 
 fn frame_of(sitting: HostProcess, columns: Int = 80) -> tui.Frame {
@@ -351,5 +351,49 @@ test "a left arrow that a slow link splits only opens the list" with scenarios {
     listed = press(sitting, [rest])
     expect listed.contains("Large numbers") and not listed.contains("Drill")
     expect press(sitting, ["\x1b"]) == fourth and fourth.contains("● ● ● · · ·")
+  })
+}
+
+// Waits until beads are red, or until none is, and returns how long that took, to within 5 ms.
+fn time_until(sitting: HostProcess, is_red: Bool) -> Duration {
+  start = scenarios.now()
+  while (Screen.of(frame_of(sitting)).worth_in(red) > 0) != is_red {
+    drawn = sitting.terminal_output().size
+    while sitting.terminal_output().size == drawn {
+      expect scenarios.now() - start < 30_000
+      wait(5ms)
+    }
+  }
+
+  Duration.from_ms(scenarios.now() - start)
+}
+
+// Makes a wrong move while each sync takes 0.6 s, and returns as soon as it's drawn.
+fn slip_on_a_slow_disk() -> HostProcess {
+  sitting = sit()
+  set_disk_fault(:slow(600ms))
+  _ = pick(sitting, 3, then: "3")
+  expect becomes_true(5s, () => shown(sitting).contains("Add 4"))
+  sitting.type_text("1")
+  _ = time_until(sitting, is_red: true)
+  expect Screen.of(frame_of(sitting)).beads() == 4
+  sitting
+}
+
+test "on a slow disk, a wrong move is red for its usual time" with scenarios {
+  at_home(() => {
+    sitting = slip_on_a_slow_disk()
+    expect 895ms <= time_until(sitting, is_red: false) <= 910ms
+    expect Screen.of(frame_of(sitting)).beads() == 3
+  })
+}
+
+test "on a slow disk, a bead key or a hint still takes red beads back early" with scenarios {
+  key = each("q", "h")
+  at_home(() => {
+    sitting = slip_on_a_slow_disk()
+    wait(300ms)
+    expect not press(sitting, [key]).contains("Good.")
+    expect Screen.of(frame_of(sitting)).beads() == 3
   })
 }
