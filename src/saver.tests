@@ -397,3 +397,22 @@ test "on a slow disk, a bead key or a hint still takes red beads back early" wit
     expect Screen.of(frame_of(sitting)).beads() == 3
   })
 }
+
+test "a wrong move is red for 0.9 s once it's drawn, whatever was saved first" with scenarios {
+  sync_time = each(1ms, 50ms, 400ms, 2s)
+
+  // The wrong move comes alone, after other changes, before a key that picks a rod, or twice.
+  keys = each("5", "135", "5n", "5t5")
+  at_home(() => {
+    sitting = sit()
+    set_disk_fault(:slow(sync_time))
+    sitting.type_text(keys)
+    _ = time_until(sitting, is_red: true)
+    saved = read_file_bytes(".soroban") else panic("there's no record")
+    expect 895ms <= time_until(sitting, is_red: false) <= 910ms
+
+    // The miss was saved before it was drawn.
+    write_file("copy", saved)
+    expect report_of(sit("--record copy")).contains("✗ 1 weak")
+  })
+}
