@@ -25,6 +25,7 @@
 12. A skill is only brought back if it's weak when the problem is set.
 13. A save never overwrites other contents that were put in my record's file before that save began.
 14. If I quit with progress that isn't saved, I'm told so, and why.
+15. Left alone, a wrong move stays red for its full time once it's drawn.
 
 ## Other rules
 - The moves for one digit pass in any order, even where a half of a complement takes several, as in
@@ -38,8 +39,8 @@
   within 50 ms of each other do nothing either.
 - In the list, a capital letter does nothing if the key before it in that same list was `[` or `O`,
   even with Alt. Coming back from the report starts a new list.
-- A wrong move stays on the rods in red for just under a second, or until a hint or a key that
-  slides beads. Picking a rod or opening the list leaves it there.
+- A wrong move stays on the rods in red for 0.9 s from when it's drawn, however long its save took,
+  or until a hint or a key that slides beads. Picking a rod or opening the list leaves it there.
 - While beads are red, a key that slides beads takes the wrong move back and does nothing else,
   whichever rod is picked. It isn't judged, even if it would have been right. The explanation stays,
   and the problem still doesn't count as solved without help.

@@ -113,6 +113,7 @@ that brings a skill back is checked to use that skill and, in lessons 1 to 10, t
 - That keys reach the trainer, and do nothing with Alt. The arrows, the list of lessons, and the
   timer that takes a wrong move back. That red beads stay while a rod is picked or the list is
   opened, and that a key acts on the beads in the drawn cells. Which capitals the list ignores.
+- That a wrong move is red for 0.9 s once it's drawn, even on a slow disk.
 - That a fresh problem is always found, the pass mark and the pacing of lessons.
 - That keys are ignored in just those windows that don't draw the abacus.
 - That each digit counts once toward its skill, that a wrong move or a hint always makes the skill

@@ -1,4 +1,5 @@
 // What the screen shows, and what each key does.
+import bytes { encode_to, try_decode }
 import extra/term_ui as ui
 import extra/tui { Key, Run, Style }
 import ./abacus { Direction, Move, Rod }
@@ -35,7 +36,20 @@ pub fn show(edit app: App, is_saved: Bool) {
   }
 
   // The timer is named after the count, so that each wrong move gets its full time.
-  if app.slip is not none and ui.after("slip {app.wrong_moves}", slip_time) { app.take_back() }
+  if app.slip is not none and after_drawn("slip {app.wrong_moves}", slip_time) { app.take_back() }
+}
+
+// Like `ui.after`, but counts from when this frame has been drawn. The view's clock stands still
+// from a key until its frame, however long a save takes in between. So a first, brief timer waits
+// for the clock to be read again.
+fn after_drawn(name: Str, delay: Duration) -> Bool {
+  var is_due = false
+  ui.with_state("timer", name, false, try_decode<Bool>, encode_to<Bool>, (edit is_drawn) => {
+    if ui.after("drawn", 1ms) { is_drawn = true }
+    is_due = is_drawn and ui.after("due", delay)
+  })
+
+  is_due
 }
 
 fn practice(edit app: App) {

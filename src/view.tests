@@ -34,6 +34,18 @@ fn Pupil.types(edit self, typed: Str) -> Text { @frame_after(typed).text() }
 
 fn Pupil.sees(edit self, after: Str = "") -> Screen { Screen.of(@frame_after(after)) }
 
+// Lets time pass as the event loop does, which runs the view whenever a timer is due.
+fn Pupil.waits(edit self, time: Duration) {
+  var remaining = time
+  while @session.next_timeout() is some(timeout) and timeout <= remaining {
+    @session.advance(timeout)
+    remaining -= timeout
+    _ = @frame_after("")
+  }
+
+  @session.advance(remaining)
+}
+
 fn Pupil.makes(edit self, move: Move) -> Text { @types(keys_for(move)) }
 
 fn Pupil.solves(edit self) -> Text {
@@ -101,7 +113,10 @@ test "a wrong move is explained, shown for a moment and taken back" {
   expect words.contains(correction) and words.contains("is a direct move")
   expect scene(pupil.app).beads.value() == 5 and pupil.app.round.attempt.beads.value() == 0
 
-  pupil.session.advance(slip_time)
+  // Its time counts from a millisecond after the key, when the view knows that it was drawn.
+  pupil.waits(slip_time)
+  expect pupil.sees().beads() == 5
+  pupil.waits(1ms)
   expect pupil.sees().words().contains(correction)
   expect scene(pupil.app).beads.value() == 0
 }
@@ -284,7 +299,7 @@ test "no keys or window size can break the trainer" (lesson: Lesson, actions: Li
         _ = pupil.makes(move)
       }
       :list => pupil.session.send_keys(escape)
-      :wait => pupil.session.advance(slip_time)
+      :wait => pupil.waits(1s)
       :resize(columns, rows) => pupil.session.resize((columns, rows / 3))
     }
 
@@ -428,7 +443,7 @@ fn Pupil.slips(edit self, edit rng: Rng, total: Int, due: [Slide]) {
     if slipped == 0 { return }
     _ = @makes(Move { ..move, direction: move.direction.opposite() })
   } else {
-    @session.advance(1s)
+    @waits(1s)
   }
 
   later = @sees()
@@ -464,12 +479,12 @@ test "wrong moves and hints are shown at any point of a problem, and cost none o
 test "each wrong move stays on the rods for just under a second" {
   var pupil = Pupil()
   _ = pupil.types("5")
-  pupil.session.advance(800ms)
+  pupil.waits(800ms)
   expect pupil.sees().beads() == 5
   expect pupil.sees(after: "t3").beads() == 3
-  pupil.session.advance(800ms)
+  pupil.waits(800ms)
   expect pupil.sees().beads() == 3
-  pupil.session.advance(199ms)
+  pupil.waits(199ms)
   expect pupil.sees().beads() == 0
 }
 
@@ -519,7 +534,7 @@ test "after a wrong key that slid nothing, the next move is judged at once" {
 test "once red beads have gone back by themselves, the next move is judged" {
   var pupil = Pupil.in_lesson(3)
   _ = pupil.types("31")
-  pupil.session.advance(1s)
+  pupil.waits(1s)
   expect pupil.sees().beads() == 3
   expect_at_rest(pupil.sees(after: "q"), 2, "Good. Now the rest of it.")
 }
@@ -585,7 +600,7 @@ test "keys act on the beads that are drawn, and no way of taking a move back los
       }
       :hint => expect_at_rest(pupil.sees(after: "h"), work, "Press ")
       :wait => {
-        pupil.session.advance(1s)
+        pupil.waits(1s)
         expect_at_rest(pupil.sees(), work, before.words())
       }
     }
@@ -695,7 +710,7 @@ test "Esc returns from the report to the list, and the work in hand is untouched
 test "red beads go back on time behind the report" {
   var pupil = Pupil()
   _ = pupil.types("5" + escape + "r")
-  pupil.session.advance(1s)
+  pupil.waits(1s)
   _ = pupil.types(escape)
   expect pupil.sees(after: escape).beads() == 0
 }
@@ -856,7 +871,7 @@ test "the sentence gives way to a hint or a correction, and the problem is marke
   (typed, said) = each(("h", "Press "), ("z1", "The millions rod doesn't change"))
   words = pupil.sees(after: typed).words()
   expect words.contains(said) and not words.contains("brings back")
-  pupil.session.advance(1s)
+  pupil.waits(1s)
   expect pupil.sees().words() == words
 
   _ = pupil.makes(pupil.app.round.attempt.hint() else panic("no hint"))
