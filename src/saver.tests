@@ -416,3 +416,41 @@ test "a wrong move is red for 0.9 s once it's drawn, whatever was saved first" w
     expect report_of(sit("--record copy")).contains("✗ 1 weak")
   })
 }
+
+// The pupil's .soroban is a link into a folder that isn't there.
+fn with_drive_unplugged(scene: fn()) {
+  scenarios.run(main.main, autostart: false, settings: ["HOME=pupil"], () => {
+    on_disk(() => {
+      io.make_folders("pupil")
+      file_details.make_symlink("../gone/r", "pupil/.soroban")
+    })
+
+    scene()
+  })
+}
+
+test "a record that's linked to a missing drive is new, and is saved once that's there"
+    with scenarios {
+  with_drive_unplugged(() => {
+    sitting = sit()
+    expect shown(sitting).contains("Lesson 1:") and press(sitting, ["1"]).contains(warning)
+    on_disk(() => io.make_folders("gone"))
+    expect not press(sitting, ["3"]).contains(warning)
+    quit(sitting)
+    on_disk(() => {
+      expect file_details.link_target("pupil/.soroban") == "../gone/r".bytes
+    })
+
+    expect report_of(sit("--record gone/r")).contains("✓ 2 sound")
+  })
+}
+
+test "a record that comes with the missing drive is kept" with scenarios {
+  with_drive_unplugged(() => {
+    (backup, sitting) = (make_backup(), sit())
+    _ = press(sitting, ["1"])
+    write_file("gone/r", backup)
+    expect press(sitting, ["3"]).contains(warning)
+    expect stop(sitting, :quit).0 == 1 and read_file_bytes("gone/r") == backup
+  })
+}
