@@ -1,6 +1,7 @@
 // These tests run several sittings of the real main on one simulated machine.
 import file_details
 import io
+import system
 import extra/tui
 import server/scenarios {
   CommandResult, HostProcess, becomes_true, read_file_bytes, run_command, set_disk_fault,
@@ -148,7 +149,7 @@ test "no sitting gets in while another is starting or saving" with scenarios {
 }
 
 test "it refuses to start with no home folder, or a record that can't be read" with scenarios {
-  home = each("UNRELATED=1", "HOME=", "HOME=/nowhere")
+  home = each("UNRELATED=1", "HOME=", "HOME=/nowhere", "HOME=nobody")
   scenarios.run(main.main, autostart: false, settings: [home], () => {
     expect run_command("") == refusal("there's no home folder, so name a file with --record")
     write_file("class/ann", "")
@@ -452,5 +453,19 @@ test "a record that comes with the missing drive is kept" with scenarios {
     write_file("gone/r", backup)
     expect press(sitting, ["3"]).contains(warning)
     expect stop(sitting, :quit).0 == 1 and read_file_bytes("gone/r") == backup
+  })
+}
+
+test "in a home folder that's there, .soroban opens just as it does with --record" with scenarios {
+  target = each("new", "notes", "../pupil", "../gone/r", "/gone/r", "link", "notes/r", ".soroban")
+  scenarios.run(main.main, autostart: false, settings: ["HOME=pupil"], () => {
+    write_file("pupil/notes", "my notes")
+    on_disk(() => {
+      file_details.make_symlink("../gone/r", "pupil/link")
+      file_details.make_symlink(system.any_path(target), "pupil/.soroban")
+    })
+
+    // With no terminal, a sitting ends as soon as it has opened its record.
+    expect run_command("") == run_command("--record pupil/.soroban")
   })
 }
