@@ -105,7 +105,8 @@
 - There's no last try if every change was saved, even if the file has since been removed or replaced.
 - A record that can be read but not written still opens, and so does a `--record` file that can't be
   created. Its saves fail, and it doesn't count as in use, until it can be written.
-- There's no home folder if HOME is unset or empty, or names a folder that isn't there.
+- There's no home folder if HOME is unset or empty, or names a folder that isn't there. Otherwise
+  `.soroban` opens as it would with `--record`, even if it's a link into a folder that isn't there.
 - If the file is removed during a sitting, the next save makes it again. If other contents get into
   it in any way, whether or not they're a record, every save fails until the file is removed, is
   empty, or again holds what this sitting last read or wrote.

@@ -2,6 +2,7 @@
 //
 // Practice on a Japanese abacus that fills the terminal.
 import cli
+import file_details
 import io
 import screen_io { ScreenIo }
 import settings
@@ -45,9 +46,10 @@ fn run_on_screen(edit app: App) -> ui.Ending {
 fn record_at_home() -> Path? {
   path = try settings.path("HOME/.soroban")
 
-  // The limits don't let it look at the folder itself. Opening the record reports other failures.
+  // The limits don't let it look at the folder itself. That's there if the record can be created,
+  // or is a link that leads nowhere. Opening the record reports other failures.
   _ = io.open_to_write(path, durable: false) catch e {
-    if e.reason is :missing { return none }
+    if e.reason is :missing and file_details.metadata(path, follow: false) is none { return none }
   }
 
   path
