@@ -1,10 +1,7 @@
 # Notes
 
 ## Open questions about the spec
-- What should a lesson bring back if the skill that's first in line is from a later lesson? The ticket
-  asks for the first in line in all twelve lessons, but SPEC.md and rule 4 forbid that problem. So
-  the lesson passes over such skills, which keep their place in line, and brings back the first weak
-  one from this lesson or an earlier one. The other choice would be to bring back nothing then.
+None.
 
 ## Rules that must always hold
 1. If the trainer passes all my moves, the beads end up showing the right answer.
@@ -81,8 +78,8 @@
 
 ### Bringing a skill back
 - The fourth problem of a lesson's round brings back the weak skill that's first in line when it's
-  set, leaving out those of later lessons. With no such skill, it's an ordinary problem. A drill
-  brings nothing back.
+  set. It passes over those of later lessons, which keep their place in line, and takes the first
+  that fits. With no such skill, it's an ordinary problem. A drill brings nothing back.
 - It's one of the lesson's larger problems in every other way, and is marked and counted like them.
   One digit may serve for both the skill and the lesson's own technique.
 - "This one brings back lesson 3's +4." stands under the instruction, and above any "Good.", until

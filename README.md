@@ -49,6 +49,8 @@ machine, give each pupil a file:
 
     tmp/main --record ann
 
+A save replaces the file whole, so its folder must be writable too.
+
 The program won't start on a file that it can't read, that isn't a whole record or that another
 sitting is using. If a save fails, practice goes on with a warning at the top right. It's tried again
 at the next change, and when you stop. If that last try fails too, the program says why, and `q`
@@ -126,6 +128,7 @@ that brings a skill back is checked to use that skill and, in lessons 1 to 10, t
 - The record's file: that each change is saved, that it survives a kill or a power cut, that a damaged
   one or a second sitting is refused, and the warning while saves fail. That a save leaves other
   contents alone, however they got there. The line and the exit status when progress is left unsaved.
+  That `.soroban` may be a link to a drive that isn't plugged in.
 
 ## Where things are
 | In src/ | What it has |
