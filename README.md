@@ -24,9 +24,10 @@ The beads of a wrong move turn red, and go back after a moment. To put them back
 key that slides beads. That key does nothing else.
 
 A slow link can split an arrow key into Esc and then, say, `[D` or `OD`. So in the list, a capital
-letter straight after `[` or `O` does nothing. Other capitals work, in case Caps Lock is on. The program
-still can't tell what you pressed: a split arrow opens the list, and Esc returns to your work. If the
-list was open already, it closes, and the rest counts as keys for the abacus, where `O` takes away 9.
+letter straight after `[` or `O` does nothing. Other capitals work, in case Caps Lock is on. The
+program still can't tell what you pressed: a split arrow opens the list, and Esc returns to your
+work. If the list was open already, it closes, and the rest counts as keys for the abacus, where `O`
+takes away 9.
 
 Twelve lessons climb from direct moves through complements of five, of ten and of both, to carries
 that run into a nine, borrows from a zero and mixed sums. Each has six problems. Solve four with no

@@ -715,6 +715,19 @@ test "red beads go back on time behind the report" {
   expect pupil.sees(after: escape).beads() == 0
 }
 
+test "a look at the list or the report doesn't change how long beads are red" {
+  (there, back) = each((escape, escape), (escape + "r", escape + escape))
+  var pupil = Pupil()
+  for typed in ["5", there] {
+    _ = pupil.types(typed)
+    pupil.waits(440ms)
+  }
+
+  expect pupil.sees(after: back).beads() == 5
+  pupil.waits(30ms)
+  expect pupil.sees().beads() == 0
+}
+
 test "with an empty line d only says so, and blind keys put nothing in line" {
   var pupil = Pupil()
   working = pupil.types("1")
