@@ -1,7 +1,7 @@
 // These tests run the real main on a fake terminal. Time is simulated, so waiting takes no time.
 import sockets { FakeSignals }
 import system { FakeDisk, FakeEnv, FakeLog, FakeStdin, FakeStdout }
-import unix { FakeTerminal }
+import unix { FakeTerminal, SignalKind }
 
 with Env = FakeEnv { vars: Map.of_pairs([("HOME", "/here")]) },
   Fs, Disk, FileInfo, FileControl = FakeDisk.new(),
@@ -27,11 +27,12 @@ test "Ctrl-C isn't a success" {
   expect main() == 130
 }
 
-test "the terminal is put back after SIGTERM" {
+test "the terminal is put back after SIGTERM or SIGHUP, and it ends by that signal" {
   run_as_written()  // If the signal were lost, the program would rightly keep running.
-  Signals.after(1s, :term)
+  signal: SignalKind = each(:term, :hup)
+  Signals.after(1s, signal)
   _ = main()
-  expect Terminal.mode is :normal and Signals.exit_signal == :term
+  expect Terminal.mode is :normal and Signals.exit_signal == signal
 }
 
 test "it says so if there's no terminal" {

@@ -162,6 +162,16 @@ test "it refuses to start with no home folder, or a record that can't be read" w
   })
 }
 
+test "--help gives the usage, wrong arguments are refused, and neither makes a record"
+    with scenarios {
+  at_home(() => {
+    help = run_command("--help")
+    expect help.exit_code == 0 and help.stdout.contains("--record FILE")
+    expect run_command("--record").exit_code == 2 and run_command("ann").exit_code == 2
+    expect read_file_bytes(".soroban") is none
+  })
+}
+
 test "while saves fail the screen says so, and a later save has all that they missed"
     with scenarios {
   goes_on = each(true, false)
@@ -232,6 +242,7 @@ table Stop | if_saved: Int | if_unsaved: Int {
   quit     | 0             | 1
   ctrl_c   | 130           | 130
   term     | 143           | 143
+  hang_up  | 129           | 129
 }
 
 // Returns the exit code, and what's left on the terminal once it has been put back.
@@ -240,6 +251,7 @@ fn stop(sitting: HostProcess, way: Stop) -> (Int, Text) {
     :quit => _ = press(sitting, ["\x1b", "q"])
     :ctrl_c => sitting.type_text("\x03")
     :term => sitting.signal(:term)
+    :hang_up => sitting.signal(:hup)
   }
 
   exit_code = sitting.wait_for_exit(10s) else panic("it didn't stop")

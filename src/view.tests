@@ -9,6 +9,8 @@ const left = "\x1b[D"
 const right = "\x1b[C"
 const up = "\x1b[A"
 const down = "\x1b[B"
+const home = "\x1b[H"
+const end = "\x1b[F"
 const escape = "\x1b"
 
 type Pupil { app: App, session: ui.Session }
@@ -67,6 +69,15 @@ test "arrows and letters pick a rod, and the arrows stop at each end" {
   expect pupil.types(left + left).contains("[b]")
   expect pupil.types("z" + left).contains("[z]")
   expect pupil.types("N").contains("[n]")
+}
+
+test "the rod stays picked for the next problem, but a lesson begins on the ones rod" {
+  var pupil = Pupil()
+  second = pupil.sees(after: "13wb\r")
+  expect second.heading().ends_with("● · · · · ·") and second.answer() is none
+  expect second.picked_rods() == [2]
+  pupil.picks(1, then: "")
+  expect pupil.sees().picked_rods() == [0]
 }
 
 test "each key makes the move that README.md gives it, even with Caps Lock on" {
@@ -635,6 +646,18 @@ test "a wrong move leaves a skill weak until its third clean, even in another si
   expect later.skills(:sound) == [(1, 3), (3, 4)] and later.skills(:weak).is_empty()
 }
 
+test "two wrong moves and two hints in one digit take just three cleans to mend" {
+  var pupil = Pupil()
+  for typed in ["34h4h5q", "35q", "35q"] {
+    pupil.picks(3, then: typed)
+    expect pupil.types(escape + "r").contains("✓ 1 sound    ✗ 1 weak")
+    _ = pupil.types(escape + escape)
+  }
+
+  pupil.picks(3, then: "35q")
+  expect pupil.types(escape + "r").contains("✓ 2 sound    ✗ 0 weak")
+}
+
 test "in a review, each digit counts for the lesson that its beads call for" {
   var pupil = Pupil.in_lesson(11)
   expect pupil.sees(after: "n4m7n5wh").beads() == 77
@@ -697,6 +720,16 @@ test "the report shows all 80 skills at 80 by 24, in plain characters" {
   ]
 }
 
+test "in a short window the report scrolls, and its totals stay in sight" {
+  var pupil = Pupil((80, 15))
+  top = pupil.types(escape + "r")
+  expect top.contains("Lesson 1:") and not top.contains("Lesson 10:")
+  (lower, bottom) = (pupil.types(down), pupil.types(end))
+  expect not lower.contains("Lesson 1:") and bottom.contains("Lesson 10:")
+  expect pupil.types(home) == top
+  for shown in [top, lower, bottom] { expect shown.contains("80 unmet") }
+}
+
 test "Esc returns from the report to the list, and the work in hand is untouched" {
   var pupil = Pupil.in_lesson(3)
   working = pupil.types("35n")
@@ -741,6 +774,17 @@ test "with an empty line d only says so, and blind keys put nothing in line" {
   pupil.session.resize((80, 24))
   expect pupil.sees().beads() == 1 and pupil.skills(:weak).is_empty()
   expect pupil.types(escape) == listed
+}
+
+test "that there's nothing to drill is said until the list is left, and the cursor is kept" {
+  var pupil = Pupil()
+  for typed in [escape + "d", down] {
+    expect pupil.types(typed).contains("There's nothing to drill.")
+  }
+
+  listed = pupil.types("r" + escape)
+  expect listed.contains("Large numbers") and not listed.contains("nothing to drill")
+  expect pupil.sees(after: "\r").heading().starts_with("Lesson 2:")
 }
 
 test "a drill takes the weak skills in turn, whether or not it needs help" (seed: Int) {
