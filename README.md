@@ -139,7 +139,11 @@ that brings a skill back is checked to use that skill and, in lessons 1 to 10, t
 | attempt, round, app | The pupil's work on a problem, in a lesson or a drill, and in a sitting |
 | skill, record | The 80 skills, and what's remembered of a pupil |
 | record_file, saver | The record's file and its lock, and when it's saved |
-| coach, keys, picture, report, view, main | The words, the keys and the screen |
+| keys, controls | The keys for rods and beads with their guide, and what each key does at the abacus |
+| coach, trainer | The trainer's words, and which of them are said now |
+| practice, picture, styles | The screen where the pupil works, the abacus on it, and the styles of text |
+| lesson_list, report | The list of lessons and the report of skills, each with its own keys |
+| view, main | Which screen is shown and how long beads are red, and starting and stopping |
 
 Three files in src/ only serve the tests. textbook.tests is a separate model of the technique,
 screen.tests reads a drawn screen, and helpers.tests has short ways to write beads and moves.

@@ -1,8 +1,27 @@
-// The report of every skill's state.
-import extra/tui { Color, Run, Style }
+// The report of every skill's state, which fills the screen.
+import extra/term_ui as ui
+import extra/tui { Run, Style }
+import ./app { App, Menu }
 import ./lesson { Lesson }
 import ./record { Record, State }
 import ./skill
+import ./styles { strong }
+
+pub fn show(edit app: App, cursor: Lesson) {
+  ui.label(" Skills", style: strong)
+  ui.styled_text(totals(app.record))
+  ui.separator()
+  ui.scroll(
+    "report",
+    () => for lesson in Lesson.all.filter(listed => not listed.is_review) {
+      ui.label(" Lesson {lesson.number()}: {lesson.title}")
+      ui.styled_text(of_lesson(app.record, lesson))
+    },
+  )
+
+  if ui.is_pressed(:escape, help: "back") { app.menu = Menu { cursor } }
+  ui.key_help()
+}
 
 // The marks differ in shape, so that the report can be read without color.
 table mark(state: State) -> Str {
@@ -17,7 +36,7 @@ table style(state: State) -> Style {
   :unmet => Style { dim: true }
 }
 
-pub fn of_lesson(record: Record, lesson: Lesson) -> List<Run> {
+fn of_lesson(record: Record, lesson: Lesson) -> List<Run> {
   skill.all.filter(known => known.lesson == lesson).map(taught => {
     state = record.state(taught)
     Run { text: "    {taught.signed_digit()}{mark(state)}", style: style(state) }
@@ -25,7 +44,7 @@ pub fn of_lesson(record: Record, lesson: Lesson) -> List<Run> {
 }
 
 // The totals are also the key to the marks.
-pub fn totals(record: Record) -> List<Run> {
+fn totals(record: Record) -> List<Run> {
   State.all.map(state => {
     total = skill.all.count(known => record.state(known) == state)
     Run { text: "    {mark(state)} {total} {state.name}", style: style(state) }

@@ -1,8 +1,15 @@
 // A Session runs the view with no terminal.
 import random { Rng }
+import extra/tui
+import ./abacus { Direction, Move, Rod }
+import ./coach
 import ./helpers { keys_for, showing, skill_of }
+import ./lesson { Lesson }
+import ./picture { Highlight }
 import ./record { Record, State }
+import ./round
 import ./screen { Screen, green, red }
+import ./skill
 import ./textbook { Slide }
 
 const left = "\x1b[D"
@@ -122,14 +129,14 @@ test "a wrong move is explained, shown for a moment and taken back" {
   correction = "The five bead on the ones rod should stay"
   words = pupil.sees(after: "5").words()
   expect words.contains(correction) and words.contains("is a direct move")
-  expect scene(pupil.app).beads.value() == 5 and pupil.app.round.attempt.beads.value() == 0
+  expect practice.scene(pupil.app).beads.value() == 5 and pupil.app.round.attempt.beads.value() == 0
 
   // Its time counts from a millisecond after the key, when the view knows that it was drawn.
   pupil.waits(slip_time)
   expect pupil.sees().beads() == 5
   pupil.waits(1ms)
   expect pupil.sees().words().contains(correction)
-  expect scene(pupil.app).beads.value() == 0
+  expect practice.scene(pupil.app).beads.value() == 0
 }
 
 test "a correction is still true once the pupil has picked the next rod for the carry" {
@@ -145,7 +152,7 @@ test "a quick pupil can take a wrong move back with any bead key, and needn't wa
   move = Move { rod: each(0..7), direction: each(Direction.all), amount: each(1..=9) }
   expect_at_rest(pupil.sees(after: keys_for(move)), 0, words)
   expect pupil.types("m{first}").contains("Good.")
-  expect scene(pupil.app).beads.value() == first
+  expect practice.scene(pupil.app).beads.value() == first
 }
 
 test "Enter sets another problem, but only once this one is solved" {
@@ -166,11 +173,11 @@ test "a hint names the keys and lights the beads, but moves nothing" {
   first = pupil.app.round.attempt.problem.terms[0]
   _ = pupil.types("n")
   expect pupil.types("h").contains("On the ones rod, push up {first}")
-  expect scene(pupil.app).highlight == Highlight { rod: 0, other: first, tone: :hinted }
+  expect practice.scene(pupil.app).highlight == Highlight { rod: 0, other: first, tone: :hinted }
   expect pupil.app.round.attempt.beads.value() == 0 and pupil.app.selected == 1
 
   _ = pupil.types("m{first}")
-  expect scene(pupil.app).highlight is none
+  expect practice.scene(pupil.app).highlight is none
 }
 
 test "the introduction stays up for the example, and then goes" {
@@ -323,7 +330,7 @@ test "no keys or window size can break the trainer" (lesson: Lesson, actions: Li
 
   if not pupil.types("").contains("▼") { pupil.session.resize((80, 24)) }
   _ = pupil.solves()
-  expect scene(pupil.app).beads.value() == pupil.app.round.attempt.problem.terms.sum()
+  expect practice.scene(pupil.app).beads.value() == pupil.app.round.attempt.problem.terms.sum()
 }
 
 test "bead keys and hints work in just those windows that draw the abacus" {
