@@ -11,15 +11,16 @@ import ./skill { Skill }
 // What the trainer last had to say.
 pub type Remark = new_problem | judged(Move, Verdict) | hint(Move)
 
-// The list of lessons, which keeps its cursor while the report is shown in its place.
-pub data Menu {
+// The report remembers the list's cursor, and nothing else of it.
+pub type Page = abacus | list(LessonList) | report(cursor: Lesson)
+
+// The list of lessons, from when it's opened until it's left.
+pub data LessonList {
   cursor: Lesson,
-  page: Page = :lessons,
+  says_nothing_to_drill: Bool = false,
   // The last key in this list was [ or O, which is how an arrow's bytes go on after their Esc.
   may_be_in_arrow: Bool = false,
 }
-
-pub type Page = lessons | nothing_to_drill | report
 
 pub type App {
   rng: Rng,
@@ -30,7 +31,7 @@ pub type App {
   pub readonly wrong_moves: Size = 0,
   // A wrong move whose beads are shown in red until it's taken back. The attempt never includes it.
   pub readonly slip: Move? = none,
-  pub menu: Menu? = none,
+  pub page: Page = :abacus,
 }
   // What the trainer says is never stale: it's about the beads and the step as they are now.
   claim if @remark is :hint(move) { @round.attempt.calls_for(move) }
@@ -88,7 +89,7 @@ fn App.start(edit self, take fresh: Round) {
   @selected = 0
   @remark = :new_problem
   @slip = none
-  @menu = none
+  @page = :abacus
 }
 
 // Does nothing if there's no such rod, as at either end of the abacus.

@@ -1,7 +1,7 @@
 // What each key does at the abacus.
 import extra/tui { Key }
 import ./abacus { Direction, Move, Rod }
-import ./app { App, Menu }
+import ./app { App, LessonList }
 import ./judge
 import ./keys
 import ./practice
@@ -42,7 +42,7 @@ pub fn press(edit app: App, key: Key, sees_beads: Bool) -> Bool {
     :char('h' | 'H' | '?') => if sees_beads { app.ask_for_hint() }
     :escape => {
       cursor = if app.round.is_drill() { app.record.lesson } else { app.round.lesson() }
-      app.menu = Menu { cursor }
+      app.page = :list(LessonList { cursor })
     }
     :char(letter) => return press_letter(edit app, letter.lower_ascii(), sees_beads)
     else => return false

@@ -62,7 +62,11 @@ test "a key does nothing while Alt is held, whether or not the list is open" {
   sitting = after_pressing(if is_listing { ["1", "\x1b", pressed] } else { ["1", pressed] })
   expect sitting.round.attempt.beads.value() == 1 and sitting.selected == 0
   expect sitting.remark is :judged(_, :step_done)
-  expect sitting.menu?.cursor == if is_listing { :unit_beads } else { none }
+  expect if is_listing {
+    sitting.page is :list(list) and list.cursor is :unit_beads
+  } else {
+    sitting.page is :abacus
+  }
 }
 
 test "each sitting makes up problems of its own" {
@@ -83,5 +87,5 @@ test "each sitting makes up problems of its own" {
 // Esc and [ that come together are read as Alt-[.
 test "in the list, an arrow whose last byte is late begins no drill" {
   sitting = after_pressing(["h", "\x1b", each("\x1b[", "\x1bO"), "D"])
-  expect sitting.menu is not none and not sitting.round.is_drill()
+  expect sitting.page is :list(_) and not sitting.round.is_drill()
 }

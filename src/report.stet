@@ -1,7 +1,7 @@
 // The report of every skill's state, which fills the screen.
 import extra/term_ui as ui
 import extra/tui { Run, Style }
-import ./app { App, Menu }
+import ./app { App, LessonList }
 import ./lesson { Lesson }
 import ./record { Record, State }
 import ./skill
@@ -19,7 +19,7 @@ pub fn show(edit app: App, cursor: Lesson) {
     },
   )
 
-  if ui.is_pressed(:escape, help: "back") { app.menu = Menu { cursor } }
+  if ui.is_pressed(:escape, help: "back") { app.page = :list(LessonList { cursor }) }
   ui.key_help()
 }
 

@@ -13,10 +13,18 @@ const slip_time = 900ms
 
 // This runs again after every key or timer, so the state changes only inside a handler.
 pub fn show(edit app: App, is_saved: Bool) {
-  if app.menu is some(menu) and menu.page is :report {
-    report.show(edit app, menu.cursor)
-  } else {
-    show_abacus(edit app)
+  match app.page {
+    :abacus => {
+      sees_beads = practice.draw(app)
+      ui.intercept_keys(event => {
+        event is :key(key, :plain) and controls.press(edit app, key, sees_beads)
+      })
+    }
+    :list(list) => {
+      _ = practice.draw(app)
+      lesson_list.show(edit app, list)
+    }
+    :report(cursor) => report.show(edit app, cursor)
   }
 
   // The warning floats, so that it takes no room from the abacus and the list can't cover it.
@@ -26,17 +34,6 @@ pub fn show(edit app: App, is_saved: Bool) {
 
   // The timer is named after the count, so that each wrong move gets its full time.
   if app.slip is not none and after_drawn("slip {app.wrong_moves}", slip_time) { app.take_back() }
-}
-
-fn show_abacus(edit app: App) {
-  sees_beads = practice.draw(app)
-  if app.menu is some(menu) {
-    lesson_list.show(edit app, menu)
-  } else {
-    ui.intercept_keys(event => {
-      event is :key(key, :plain) and controls.press(edit app, key, sees_beads)
-    })
-  }
 }
 
 // Like `ui.after`, but counts from when this frame has been drawn. The view's clock stands still

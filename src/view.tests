@@ -313,7 +313,7 @@ test "no keys or window size can break the trainer" (lesson: Lesson, actions: Li
   for action in actions {
     match action {
       :key(choice) => pupil.session.send_keys(typed[choice % typed.size])
-      :next_move => if pupil.app.menu is none and pupil.app.round.attempt.hint() is some(move) {
+      :next_move => if pupil.app.page is :abacus and pupil.app.round.attempt.hint() is some(move) {
         _ = pupil.makes(move)
       }
       :list => pupil.session.send_keys(escape)
@@ -325,7 +325,7 @@ test "no keys or window size can break the trainer" (lesson: Lesson, actions: Li
   }
 
   for _ in 0..2 {
-    if pupil.app.menu is not none { _ = pupil.types(escape) }
+    if pupil.app.page is not :abacus { _ = pupil.types(escape) }
   }
 
   if not pupil.types("").contains("▼") { pupil.session.resize((80, 24)) }
