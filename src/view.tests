@@ -55,6 +55,11 @@ fn Pupil.waits(edit self, time: Duration) {
   @session.advance(remaining)
 }
 
+// Begins the lesson with this number, from the list, and then types these keys.
+fn Pupil.picks(edit self, number: Int, then: Str = "") {
+  _ = @types(escape + home + down.repeat(number - 1) + "\r" + then)
+}
+
 fn Pupil.makes(edit self, move: Move) -> Text { @types(keys_for(move)) }
 
 fn Pupil.solves(edit self) -> Text {
@@ -83,7 +88,7 @@ test "the rod stays picked for the next problem, but a lesson begins on the ones
   second = pupil.sees(after: "13wb\r")
   expect second.heading().ends_with("● · · · · ·") and second.answer() is none
   expect second.picked_rods() == [2]
-  pupil.picks(1, then: "")
+  pupil.picks(1)
   expect pupil.sees().picked_rods() == [0]
 }
 
@@ -141,7 +146,7 @@ test "a wrong move is explained, shown for a moment and taken back" {
 
 test "a correction is still true once the pupil has picked the next rod for the carry" {
   var pupil = Pupil()
-  pupil.app.begin(:add_with_ten)
+  pupil.picks(5)
   expect pupil.sees(after: "83n").words().contains("The ones rod has only 1 unit bead to push up.")
 }
 
@@ -215,30 +220,25 @@ test "a lesson that took a lot of help is offered again" {
   expect not pupil.types(escape).contains("✓")
 }
 
-// Returns whether the screen holds all of the words, however they've been wrapped.
-fn is_shown_whole(screen: Str, words: Str) -> Bool {
-  beside_abacus = screen.lines().map(
-    line => line.char_list().last_items(max(line.char_count() - 52, 0)).map(c => "{c}").join("")
-  )
-  beside_abacus.join(" ").words().list().join(" ").contains(words)
+// The words are all there in their usual 28 columns, so the abacus hasn't narrowed to make room.
+fn expect_to_fit(seen: Screen, words: Str) {
+  expect seen.words().contains(words) and seen.first_column_of_words() == 80 - 28
 }
 
 test "all that the trainer says fits on a screen of 80 by 24" {
   lesson = each(Lesson.all)
   var pupil = Pupil()
-  pupil.app.begin(lesson)
+  pupil.picks(lesson.number())
   for _ in 0..round.problem_count {
     while pupil.app.round.attempt.task() is some(task) {
-      if pupil.app.round.is_on_example() {
-        expect is_shown_whole(pupil.types(""), coach.introduction(lesson))
-      }
+      if pupil.app.round.is_on_example() { expect_to_fit(pupil.sees(), coach.introduction(lesson)) }
 
-      expect is_shown_whole(pupil.types("zo"), coach.reason(task.step))
-      expect is_shown_whole(pupil.types("h"), coach.reason(task.step))
+      expect_to_fit(pupil.sees(after: "zo"), coach.reason(task.step))
+      expect_to_fit(pupil.sees(after: "h"), coach.reason(task.step))
       _ = pupil.makes(pupil.app.round.attempt.hint() else panic("no hint"))
     }
 
-    expect is_shown_whole(pupil.types(""), "Press Enter to go on.")
+    expect_to_fit(pupil.sees(), "Press Enter to go on.")
     _ = pupil.types("\r")
   }
 }
@@ -249,6 +249,13 @@ test "any lesson can be picked from the list, and three plus four passes in eith
   expect pupil.types(escape).contains("12  Large numbers")
   expect pupil.types(down + down + "\r").contains("Lesson 3: Adding with five")
   expect pupil.types(each("35q", "3q5")).contains("That's it: 7.")
+}
+
+test "Up and Down move the cursor by one lesson, and stop at each end" {
+  (typed, number) = each((up, 4), (down, 6), (up.repeat(11), 1), (down.repeat(11), 12))
+  var pupil = Pupil()
+  pupil.picks(5)
+  expect pupil.sees(after: escape + typed + "\r").heading().starts_with("Lesson {number}:")
 }
 
 test "the list names each lesson after its technique" {
@@ -273,7 +280,8 @@ test "the list names each lesson after its technique" {
 
 test "the list opens at the current lesson, and picking it starts it afresh" {
   var pupil = Pupil()
-  fresh = pupil.types(escape + down + down + "\r")
+  pupil.picks(3)
+  fresh = pupil.types("")
   _ = pupil.solves()
   _ = pupil.types("\rhn9")
   expect pupil.types(escape + "\r") == fresh
@@ -309,7 +317,7 @@ type Action = key(u8) | next_move | list | wait | resize(u8, u8)
 test "no keys or window size can break the trainer" (lesson: Lesson, actions: List<Action>) {
   typed = ["1", "4", "5", "9", "w", "t", "o", "n", "m", "z", "h", "r", "d", "\r", left, right, down]
   var pupil = Pupil()
-  pupil.app.begin(lesson)
+  pupil.picks(lesson.number())
   for action in actions {
     match action {
       :key(choice) => pupil.session.send_keys(typed[choice % typed.size])
@@ -353,7 +361,7 @@ test "a narrow window still lists every key" {
 
 test "a short window shows the whole of an explanation" {
   var pupil = Pupil((80, 16))
-  pupil.app.begin(:long_sums)
+  pupil.picks(11)
   expect pupil.sees(after: "n4m7n3").words().ends_with("and pull down 2 unit beads.")
 }
 
@@ -372,8 +380,8 @@ fn compare_words(edit small: Pupil, edit roomy: Pupil, typed: Str) {
 test "in any window that holds the abacus, the trainer is heard out or asks for more room" {
   (lesson, size) = (each(Lesson.all), each((52, 15), (60, 18), (80, 15), (80, 20), (160, 15)))
   var small = Pupil(size), roomy = Pupil((80, 40))
-  small.app.begin(lesson)
-  roomy.app.begin(lesson)
+  small.picks(lesson.number())
+  roomy.picks(lesson.number())
   for _ in 0..round.problem_count {
     while roomy.app.round.attempt.hint() is some(move) {
       for typed in ["", "zo", "h", keys_for(move)] { compare_words(edit small, edit roomy, typed) }
@@ -425,7 +433,7 @@ fn Pupil.works_from_the_screen(
 test "a pupil who knows the textbook passes any lesson from the screen alone" {
   number = each(1..=12)
   var pupil = Pupil(), rng = random.new(number)
-  _ = pupil.types(escape + down.repeat(number - 1) + "\r")
+  pupil.picks(number)
   for _ in 0..6 {
     seen = pupil.sees()
     expect seen.heading().starts_with("Lesson {number}: ") and seen.beads() == 0
@@ -483,7 +491,7 @@ fn Pupil.reads_a_hint(edit self, total: Int, due: [Slide]) {
 test "wrong moves and hints are shown at any point of a problem, and cost none of the work" {
   lesson = each(Lesson.all)
   var pupil = Pupil(), orders = random.new(1), rng = random.new(lesson.number())
-  pupil.app.begin(lesson)
+  pupil.picks(lesson.number())
   for _ in 0..round.problem_count {
     pupil.works_from_the_screen(edit orders, (edit working, total, due) => {
       for _ in 0..rng.below(3) { working.slips(edit rng, total, due) }
@@ -506,12 +514,6 @@ test "each wrong move stays on the rods for just under a second" {
   expect pupil.sees().beads() == 0
 }
 
-fn Pupil.in_lesson(number: Int) -> Pupil {
-  var pupil = Pupil()
-  _ = pupil.types(escape + down.repeat(number - 1) + "\r")
-  pupil
-}
-
 // The beads show this number, none of them is red, and the trainer says these words.
 fn expect_at_rest(seen: Screen, beads: Int, words: Str) {
   expect seen.beads() == beads and seen.worth_in(red) == 0
@@ -519,7 +521,8 @@ fn expect_at_rest(seen: Screen, beads: Int, words: Str) {
 }
 
 test "pushing a red bead back isn't half of a complement, and the mistake still counts" {
-  var pupil = Pupil.in_lesson(3)
+  var pupil = Pupil()
+  pupil.picks(3)
   expect pupil.sees(after: "31").beads() == 4
   expect_at_rest(pupil.sees(after: "q"), 3, "The unit beads on the ones rod go down here.")
 
@@ -529,14 +532,16 @@ test "pushing a red bead back isn't half of a complement, and the mistake still 
 }
 
 test "pushing red beads back isn't a second mistake" {
-  var pupil = Pupil.in_lesson(1)
+  var pupil = Pupil()
+  pupil.picks(1)
   expect pupil.sees(after: "12").beads() == 3
   expect_at_rest(pupil.sees(after: "w"), 1, "Too few unit beads on the ones rod.")
   expect_at_rest(pupil.sees(after: "3"), 4, "Good.")
 }
 
 test "even the right key only takes red beads back, and passes the second time" {
-  var pupil = Pupil.in_lesson(3)
+  var pupil = Pupil()
+  pupil.picks(3)
   seen = pupil.sees(after: "315")
   expect_at_rest(seen, 3, "The unit beads on the ones rod go down here.")
   expect not seen.words().contains("Good.")
@@ -544,21 +549,23 @@ test "even the right key only takes red beads back, and passes the second time" 
 }
 
 test "after a wrong key that slid nothing, the next move is judged at once" {
-  var pupil = Pupil.in_lesson(3)
+  var pupil = Pupil()
+  pupil.picks(3)
   expect_at_rest(pupil.sees(after: "34"), 3, "The ones rod has only 1 unit bead to push up.")
   expect_at_rest(pupil.sees(after: "5"), 8, "Good. Now the rest of it.")
 }
 
 test "once red beads have gone back by themselves, the next move is judged" {
-  var pupil = Pupil.in_lesson(3)
-  _ = pupil.types("31")
+  var pupil = Pupil()
+  pupil.picks(3, then: "31")
   pupil.waits(1s)
   expect pupil.sees().beads() == 3
   expect_at_rest(pupil.sees(after: "q"), 2, "Good. Now the rest of it.")
 }
 
 test "taking red beads back keeps the half of a complement that's done" {
-  var pupil = Pupil.in_lesson(3)
+  var pupil = Pupil()
+  pupil.picks(3)
   expect pupil.sees(after: "35t").beads() == 3
   correction = "The five bead on the ones rod should stay where it is."
   expect_at_rest(pupil.sees(after: "5"), 8, correction)
@@ -566,7 +573,8 @@ test "taking red beads back keeps the half of a complement that's done" {
 }
 
 test "a key takes red beads back whichever rod is picked" {
-  var pupil = Pupil.in_lesson(5)
+  var pupil = Pupil()
+  pupil.picks(5)
   expect pupil.sees(after: "8e").beads() == 5
   seen = pupil.sees(after: "n1")
   expect_at_rest(seen, 8, "Too many unit beads on the ones rod.")
@@ -576,7 +584,8 @@ test "a key takes red beads back whichever rod is picked" {
 }
 
 test "a hint takes red beads back, so the next move is judged" {
-  var pupil = Pupil.in_lesson(3)
+  var pupil = Pupil()
+  pupil.picks(3)
   expect_at_rest(pupil.sees(after: "31h5"), 8, "Good. Now the rest of it.")
 }
 
@@ -601,7 +610,8 @@ test "keys act on the beads that are drawn, and no way of taking a move back los
   lesson: Lesson,
   choices: List<Choice>,
 ) {
-  var pupil = Pupil.in_lesson(lesson.number()), work = 0
+  var pupil = Pupil(), work = 0
+  pupil.picks(lesson.number())
   for choice in choices {
     before = pupil.sees()
     if before.answer() is not none { return }
@@ -627,10 +637,6 @@ test "keys act on the beads that are drawn, and no way of taking a move back los
 
 fn expect_same_beads(before: Screen, after: Screen) {
   expect after.beads() == before.beads() and after.worth_in(red) == before.worth_in(red)
-}
-
-fn Pupil.picks(edit self, number: Int, then: Str) {
-  _ = @types(escape + up.repeat(11) + down.repeat(number - 1) + "\r" + then)
 }
 
 // Returns the lesson and the digit of each skill in this state.
@@ -666,7 +672,8 @@ test "two wrong moves and two hints in one digit take just three cleans to mend"
 }
 
 test "in a review, each digit counts for the lesson that its beads call for" {
-  var pupil = Pupil.in_lesson(11)
+  var pupil = Pupil()
+  pupil.picks(11)
   expect pupil.sees(after: "n4m7n5wh").beads() == 77
   expect pupil.skills(:sound) == [(1, 4), (2, 7), (3, 3)] and pupil.skills(:weak) == [(5, 8)]
   expect pupil.skills(:unmet).size == 76
@@ -684,7 +691,8 @@ test "a miss spoils only its own digit, and half a digit doesn't count" {
 
 test "the pupil's lesson is the one last begun, or the next once it's passed" {
   (number, hints, expected) = each((3, 2, 4), (3, 3, 3), (12, 0, 12))
-  var pupil = Pupil.in_lesson(number)
+  var pupil = Pupil()
+  pupil.picks(number)
   for position in 0..6 {
     expect pupil.app.record.lesson.number() == number
     _ = pupil.types(if position < hints { "\rh" } else { "\r" })
@@ -692,7 +700,7 @@ test "the pupil's lesson is the one last begun, or the next once it's passed" {
   }
 
   expect pupil.app.record.lesson.number() == expected
-  pupil.picks(number, then: "")
+  pupil.picks(number)
   expect pupil.app.record.lesson.number() == number
 }
 
@@ -700,7 +708,8 @@ test "the report shows all 80 skills at 80 by 24, in plain characters" {
   var pupil = Pupil()
   expect pupil.types(escape + each("r", "R")).contains("✓ 0 sound    ✗ 0 weak    · 80 unmet")
 
-  pupil = Pupil.in_lesson(11)
+  pupil = Pupil()
+  pupil.picks(11)
   lines = pupil.types("n4m7n5wh" + escape + "r").lines()
   expect lines[1] == "    ✓ 3 sound    ✗ 1 weak    · 76 unmet"
   expect lines[3..23] == [
@@ -738,7 +747,8 @@ test "in a short window the report scrolls, and its totals stay in sight" {
 }
 
 test "Esc returns from the report to the list, and the work in hand is untouched" {
-  var pupil = Pupil.in_lesson(3)
+  var pupil = Pupil()
+  pupil.picks(3)
   working = pupil.types("35n")
   listed = pupil.types(escape + down)
   expect listed.contains("r report") and listed.contains("enter begin  escape back  q quit")
@@ -834,8 +844,8 @@ test "a drill ends with the third clean of its last skill" {
 }
 
 test "a drill with a hint at every digit ends after six, and leads back to the pupil's lesson" {
-  var pupil = Pupil.in_lesson(7)
-  _ = pupil.types("6h" + escape + "d")
+  var pupil = Pupil()
+  pupil.picks(7, then: "6h" + escape + "d")
   for _ in 0..6 {
     expect pupil.sees(after: "\r").heading().starts_with("Drill")
     while pupil.app.round.attempt.hint() is some(move) { _ = pupil.types("h" + keys_for(move)) }
@@ -850,7 +860,7 @@ test "a drill with a hint at every digit ends after six, and leads back to the p
 
 test "drills go through a passed lesson's unmet skills from the smallest, until all are sound" {
   var pupil = Pupil(seed: each(0..4))
-  pupil.picks(7, then: "")
+  pupil.picks(7)
   for _ in 0..6 {
     _ = pupil.types("\r")
     _ = pupil.solves()
@@ -900,7 +910,7 @@ fn Pupil.solves_ordinary(edit self, count: Int) -> Screen {
 }
 
 fn Pupil.reaches_the_fourth(edit self, number: Int) -> Screen {
-  @picks(number, then: "")
+  @picks(number)
   @solves_ordinary(3)
 }
 
@@ -985,7 +995,8 @@ test "a review brings a skill back too, and the sentence stands whole at every m
 }
 
 test "an unmet skill isn't brought back" {
-  var pupil = Pupil.in_lesson(7)
+  var pupil = Pupil()
+  pupil.picks(7)
   _ = pupil.solves_ordinary(6)
   expect pupil.reaches_the_fourth(8).words().ends_with(" rod.")
   expect not pupil.app.record.line().is_empty() and pupil.skills(:weak).is_empty()
