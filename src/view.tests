@@ -1,71 +1,15 @@
 // A Session runs the view with no terminal.
 import random { Rng }
-import extra/tui
-import ./abacus { Direction, Move, Rod }
+import ./abacus { Direction, Move }
 import ./coach
 import ./helpers { keys_for, showing, skill_of }
 import ./lesson { Lesson }
 import ./picture { Highlight }
-import ./record { Record, State }
+import ./pupil { Pupil, down, end, escape, home, left, right, up }
+import ./record { Record }
 import ./round
 import ./screen { Screen, green, red }
-import ./skill
 import ./textbook { Slide }
-
-const left = "\x1b[D"
-const right = "\x1b[C"
-const up = "\x1b[A"
-const down = "\x1b[B"
-const home = "\x1b[H"
-const end = "\x1b[F"
-const escape = "\x1b"
-
-type Pupil { app: App, session: ui.Session }
-
-fn Pupil.new(
-  size: (Int, Int) = (80, 24),
-  take record: Record = Record.new(),
-  seed: Int = 1,
-) -> Pupil {
-  Pupil { app: App.new(seed, record), session: ui.Session.new(size) }
-}
-
-fn Pupil.frame_after(edit self, typed: Str) -> tui.Frame {
-  // Here Esc and the key after it are two presses. main.tests has the tests of Alt.
-  @session.send_keys(typed, uses_alt: false)
-  @session.render((edit provider) => with ui.View = edit provider {
-    show(edit @app, is_saved: true)
-  })
-}
-
-// Returns the screen after these keys.
-fn Pupil.types(edit self, typed: Str) -> Text { @frame_after(typed).text() }
-
-fn Pupil.sees(edit self, after: Str = "") -> Screen { Screen.of(@frame_after(after)) }
-
-// Lets time pass as the event loop does, which runs the view whenever a timer is due.
-fn Pupil.waits(edit self, time: Duration) {
-  var remaining = time
-  while @session.next_timeout() is some(timeout) and timeout <= remaining {
-    @session.advance(timeout)
-    remaining -= timeout
-    _ = @frame_after("")
-  }
-
-  @session.advance(remaining)
-}
-
-// Begins the lesson with this number, from the list, and then types these keys.
-fn Pupil.picks(edit self, number: Int, then: Str = "") {
-  _ = @types(escape + home + down.repeat(number - 1) + "\r" + then)
-}
-
-fn Pupil.makes(edit self, move: Move) -> Text { @types(keys_for(move)) }
-
-fn Pupil.solves(edit self) -> Text {
-  while @app.round.attempt.hint() is some(move) { _ = @makes(move) }
-  @types("")
-}
 
 test "the numbers stand beside the abacus, with the step to do" {
   var pupil = Pupil()
@@ -129,35 +73,10 @@ test "a key with no meaning changes nothing" {
   expect pupil.types(each("0", "p", "a", "é", "\t", "\x7f", "\x17", down)) == before
 }
 
-test "a wrong move is explained, shown for a moment and taken back" {
-  var pupil = Pupil()
-  correction = "The five bead on the ones rod should stay"
-  words = pupil.sees(after: "5").words()
-  expect words.contains(correction) and words.contains("is a direct move")
-  expect practice.scene(pupil.app).beads.value() == 5 and pupil.app.round.attempt.beads.value() == 0
-
-  // Its time counts from a millisecond after the key, when the view knows that it was drawn.
-  pupil.waits(slip_time)
-  expect pupil.sees().beads() == 5
-  pupil.waits(1ms)
-  expect pupil.sees().words().contains(correction)
-  expect practice.scene(pupil.app).beads.value() == 0
-}
-
 test "a correction is still true once the pupil has picked the next rod for the carry" {
   var pupil = Pupil()
   pupil.picks(5)
   expect pupil.sees(after: "83n").words().contains("The ones rod has only 1 unit bead to push up.")
-}
-
-test "a quick pupil can take a wrong move back with any bead key, and needn't wait" {
-  var pupil = Pupil()
-  first = pupil.app.round.attempt.problem.terms[0]
-  words = pupil.sees(after: "5").words()
-  move = Move { rod: each(0..7), direction: each(Direction.all), amount: each(1..=9) }
-  expect_at_rest(pupil.sees(after: keys_for(move)), 0, words)
-  expect pupil.types("m{first}").contains("Good.")
-  expect practice.scene(pupil.app).beads.value() == first
 }
 
 test "Enter sets another problem, but only once this one is solved" {
@@ -391,45 +310,6 @@ test "in any window that holds the abacus, the trainer is heard out or asks for 
   }
 }
 
-// Works the problem as the textbook does, from nothing but the screen, and makes the slides for
-// each digit in a random order. `before_slide` gets what the beads show and the slides that are
-// due.
-fn Pupil.works_from_the_screen(
-  edit self,
-  edit rng: Rng,
-  before_slide: fn(edit Pupil, Int, [Slide]),
-) {
-  numbers = @sees().numbers()
-  var total = 0
-  for position, number in numbers {
-    for rod in reverse 0..7 {
-      digit = textbook.digit_of(number.abs(), rod)
-      if digit == 0 { continue }
-      verb = if number > 0 { "Add" } else { "Subtract" }
-      var due = textbook.slides_for(total, rod, number.sign() * digit)
-      rng.shuffle(edit due)
-      for done, slide in due {
-        before_slide(edit self, total, due[done..])
-        seen = @sees()
-        expect seen.numbers() == numbers and seen.picked_out() == [(position, rod)]
-        expect seen.words().starts_with("{verb} {digit} on the {textbook.rod_names[rod]} rod.")
-        expect seen.numbers_done() == position and seen.answer() is none
-
-        moved = @sees(after: keys_for(slide.move()))
-        total += slide.change * 10.pow(slide.rod)
-        expect moved.beads() == total and moved.picked_rods() == [slide.rod]
-        expect moved.worth_in(red) == 0 and moved.worth_in(green) == 0
-        expect moved.words().contains("Good. Now the rest of it.") == (done < due.size - 1)
-      }
-    }
-  }
-
-  solved = @sees()
-  expect solved.numbers() == numbers and solved.picked_out().is_empty()
-  expect solved.beads() == numbers.sum() and solved.answer() == numbers.sum()
-  expect solved.words().starts_with("That's it: {numbers.sum()}.")
-}
-
 test "a pupil who knows the textbook passes any lesson from the screen alone" {
   number = each(1..=12)
   var pupil = Pupil(), rng = random.new(number)
@@ -500,150 +380,6 @@ test "wrong moves and hints are shown at any point of a problem, and cost none o
 
     _ = pupil.types("\r")
   }
-}
-
-test "each wrong move stays on the rods for just under a second" {
-  var pupil = Pupil()
-  _ = pupil.types("5")
-  pupil.waits(800ms)
-  expect pupil.sees().beads() == 5
-  expect pupil.sees(after: "t3").beads() == 3
-  pupil.waits(800ms)
-  expect pupil.sees().beads() == 3
-  pupil.waits(199ms)
-  expect pupil.sees().beads() == 0
-}
-
-// The beads show this number, none of them is red, and the trainer says these words.
-fn expect_at_rest(seen: Screen, beads: Int, words: Str) {
-  expect seen.beads() == beads and seen.worth_in(red) == 0
-  expect seen.words().contains(words)
-}
-
-test "pushing a red bead back isn't half of a complement, and the mistake still counts" {
-  var pupil = Pupil()
-  pupil.picks(3)
-  expect pupil.sees(after: "31").beads() == 4
-  expect_at_rest(pupil.sees(after: "q"), 3, "The unit beads on the ones rod go down here.")
-
-  solved = pupil.sees(after: "5q")
-  expect_at_rest(solved, 7, "That's it: 7.")
-  expect solved.heading().contains("○") and not solved.heading().contains("●")
-}
-
-test "pushing red beads back isn't a second mistake" {
-  var pupil = Pupil()
-  pupil.picks(1)
-  expect pupil.sees(after: "12").beads() == 3
-  expect_at_rest(pupil.sees(after: "w"), 1, "Too few unit beads on the ones rod.")
-  expect_at_rest(pupil.sees(after: "3"), 4, "Good.")
-}
-
-test "even the right key only takes red beads back, and passes the second time" {
-  var pupil = Pupil()
-  pupil.picks(3)
-  seen = pupil.sees(after: "315")
-  expect_at_rest(seen, 3, "The unit beads on the ones rod go down here.")
-  expect not seen.words().contains("Good.")
-  expect_at_rest(pupil.sees(after: "5"), 8, "Good. Now the rest of it.")
-}
-
-test "after a wrong key that slid nothing, the next move is judged at once" {
-  var pupil = Pupil()
-  pupil.picks(3)
-  expect_at_rest(pupil.sees(after: "34"), 3, "The ones rod has only 1 unit bead to push up.")
-  expect_at_rest(pupil.sees(after: "5"), 8, "Good. Now the rest of it.")
-}
-
-test "once red beads have gone back by themselves, the next move is judged" {
-  var pupil = Pupil()
-  pupil.picks(3, then: "31")
-  pupil.waits(1s)
-  expect pupil.sees().beads() == 3
-  expect_at_rest(pupil.sees(after: "q"), 2, "Good. Now the rest of it.")
-}
-
-test "taking red beads back keeps the half of a complement that's done" {
-  var pupil = Pupil()
-  pupil.picks(3)
-  expect pupil.sees(after: "35t").beads() == 3
-  correction = "The five bead on the ones rod should stay where it is."
-  expect_at_rest(pupil.sees(after: "5"), 8, correction)
-  expect_at_rest(pupil.sees(after: "q"), 7, "That's it: 7.")
-}
-
-test "a key takes red beads back whichever rod is picked" {
-  var pupil = Pupil()
-  pupil.picks(5)
-  expect pupil.sees(after: "8e").beads() == 5
-  seen = pupil.sees(after: "n1")
-  expect_at_rest(seen, 8, "Too many unit beads on the ones rod.")
-  expect seen.picked_rods() == [1]
-  expect_at_rest(pupil.sees(after: "1"), 18, "Good. Now the rest of it.")
-  expect_at_rest(pupil.sees(after: "mu"), 11, "That's it: 11.")
-}
-
-test "a hint takes red beads back, so the next move is judged" {
-  var pupil = Pupil()
-  pupil.picks(3)
-  expect_at_rest(pupil.sees(after: "31h5"), 8, "Good. Now the rest of it.")
-}
-
-// Makes a move, and checks it against nothing but the screen that the pupil was looking at. `work`
-// is what the beads last showed with none of them red.
-fn Pupil.slides_what_it_sees(edit self, move: Move, work: Int) {
-  before = @sees()
-  after = @sees(after: keys_for(move))
-  expect after.picked_rods() == [move.rod]
-  if before.worth_in(red) > 0 {
-    expect after.beads() == work and after.worth_in(red) == 0
-    expect after.words() == before.words() and after.heading() == before.heading()
-  } else {
-    expect after.beads() == before.beads() + textbook.change_made(before.beads(), move)
-    expect @app.remark is :judged(made, _) and made == move
-  }
-}
-
-type Choice = any_move(Move) | right_move | pick(Rod) | hint | glance_at_list | wait
-
-test "keys act on the beads that are drawn, and no way of taking a move back loses work" (
-  lesson: Lesson,
-  choices: List<Choice>,
-) {
-  var pupil = Pupil(), work = 0
-  pupil.picks(lesson.number())
-  for choice in choices {
-    before = pupil.sees()
-    if before.answer() is not none { return }
-    if before.worth_in(red) == 0 { work = before.beads() }
-
-    match choice {
-      :any_move(move) => pupil.slides_what_it_sees(move, work)
-      :right_move =>
-        pupil.slides_what_it_sees(pupil.app.round.attempt.hint() else panic("no hint"), work)
-      :pick(rod) => expect_same_beads(before, pupil.sees(after: "mnbvcxz"[rod..rod + 1]))
-      :glance_at_list => {
-        expect pupil.types(escape).contains("Large numbers")
-        expect_same_beads(before, pupil.sees(after: escape))
-      }
-      :hint => expect_at_rest(pupil.sees(after: "h"), work, "Press ")
-      :wait => {
-        pupil.waits(1s)
-        expect_at_rest(pupil.sees(), work, before.words())
-      }
-    }
-  }
-}
-
-fn expect_same_beads(before: Screen, after: Screen) {
-  expect after.beads() == before.beads() and after.worth_in(red) == before.worth_in(red)
-}
-
-// Returns the lesson and the digit of each skill in this state.
-fn Pupil.skills(self, state: State) -> List<(Int, Int)> {
-  skill.all
-    .filter(known => @app.record.state(known) == state)
-    .map(known => (known.lesson.number(), known.digit))
 }
 
 test "a wrong move leaves a skill weak until its third clean, even in another sitting" {
@@ -755,27 +491,6 @@ test "Esc returns from the report to the list, and the work in hand is untouched
   shown = pupil.types("r")
   expect pupil.types("mq1hd\r") == shown and not pupil.session.has_quit()
   expect pupil.types(escape) == listed and pupil.types(escape) == working
-}
-
-test "red beads go back on time behind the report" {
-  var pupil = Pupil()
-  _ = pupil.types("5" + escape + "r")
-  pupil.waits(1s)
-  _ = pupil.types(escape)
-  expect pupil.sees(after: escape).beads() == 0
-}
-
-test "a look at the list or the report doesn't change how long beads are red" {
-  (there, back) = each((escape, escape), (escape + "r", escape + escape))
-  var pupil = Pupil()
-  for typed in ["5", there] {
-    _ = pupil.types(typed)
-    pupil.waits(440ms)
-  }
-
-  expect pupil.sees(after: back).beads() == 5
-  pupil.waits(30ms)
-  expect pupil.sees().beads() == 0
 }
 
 test "with an empty line d only says so, and blind keys put nothing in line" {
