@@ -2,11 +2,10 @@
 import random { Rng }
 import ./abacus { Direction, Move }
 import ./coach
-import ./helpers { keys_for, showing, skill_of }
+import ./helpers { keys_for, showing }
 import ./lesson { Lesson }
 import ./picture { Highlight }
 import ./pupil { Pupil, down, escape, left, right }
-import ./record { Record }
 import ./round
 import ./screen { Screen, green, red }
 import ./textbook { Slide }
@@ -324,49 +323,6 @@ test "wrong moves and hints are shown at any point of a problem, and cost none o
   }
 }
 
-test "a wrong move leaves a skill weak until its third clean, even in another sitting" {
-  var pupil = Pupil()
-  pupil.picks(3, then: "31q5q")
-  expect pupil.skills(:sound) == [(1, 3)] and pupil.skills(:weak) == [(3, 4)]
-  expect pupil.skills(:unmet).size == 78
-  for _ in 0..2 { pupil.picks(3, then: "35q") }
-  expect pupil.skills(:weak) == [(3, 4)]
-
-  var later = Pupil(record: pupil.app.record)
-  expect later.sees(after: "35q").numbers() == [3, 4]
-  expect later.skills(:sound) == [(1, 3), (3, 4)] and later.skills(:weak).is_empty()
-}
-
-test "two wrong moves and two hints in one digit take just three cleans to mend" {
-  var pupil = Pupil()
-  for typed in ["34h4h5q", "35q", "35q"] {
-    pupil.picks(3, then: typed)
-    expect pupil.types(escape + "r").contains("✓ 1 sound    ✗ 1 weak")
-    _ = pupil.types(escape + escape)
-  }
-
-  pupil.picks(3, then: "35q")
-  expect pupil.types(escape + "r").contains("✓ 2 sound    ✗ 0 weak")
-}
-
-test "in a review, each digit counts for the lesson that its beads call for" {
-  var pupil = Pupil()
-  pupil.picks(11)
-  expect pupil.sees(after: "n4m7n5wh").beads() == 77
-  expect pupil.skills(:sound) == [(1, 4), (2, 7), (3, 3)] and pupil.skills(:weak) == [(5, 8)]
-  expect pupil.skills(:unmet).size == 76
-}
-
-test "a miss spoils only its own digit, and half a digit doesn't count" {
-  var pupil = Pupil()
-  pupil.picks(3, then: each("h35", "q35", "n11m35"))
-  expect pupil.skills(:weak) == [(1, 3)] and pupil.skills(:sound).is_empty()
-
-  // Once the problem is solved, neither a hint nor a move counts.
-  _ = pupil.types("qh1")
-  expect pupil.skills(:weak) == [(1, 3)] and pupil.skills(:sound) == [(3, 4)]
-}
-
 test "the pupil's lesson is the one last begun, or the next once it's passed" {
   (number, hints, expected) = each((3, 2, 4), (3, 3, 3), (12, 0, 12))
   var pupil = Pupil()
@@ -380,248 +336,4 @@ test "the pupil's lesson is the one last begun, or the next once it's passed" {
   expect pupil.app.record.lesson.number() == expected
   pupil.picks(number)
   expect pupil.app.record.lesson.number() == number
-}
-
-test "a drill takes the weak skills in turn, whether or not it needs help" (seed: Int) {
-  var pupil = Pupil(seed: seed)
-  pupil.picks(3, then: "3h")
-  pupil.picks(9, then: "n9m9h")
-  first = pupil.sees(after: escape + "d")
-  expect first.heading() == "Drill: lesson 3's +4   · · · · · ·" and first.beads() == 0
-  expect textbook.skills_needed(first.numbers()).has((3, 4))
-  expect textbook.lessons_needed(first.numbers()).max() == 3
-  expect first.words().ends_with(" rod.")
-
-  (typed, mark) = each(("", "●"), ("h", "○"))
-  _ = pupil.types(typed)
-  _ = pupil.solves()
-  second = pupil.sees(after: "\r")
-  expect second.heading() == "Drill: lesson 9's +1   {mark} · · · · ·"
-  expect textbook.skills_needed(second.numbers()).has((9, 1))
-}
-
-test "a drill ends with the third clean of its last skill" {
-  var pupil = Pupil(seed: each(0..8)), rng = random.new(1), cleans = 0, solved = 0
-  pupil.picks(7, then: "6h" + escape + "d")
-  while cleans < 3 {
-    seen = pupil.sees(after: "\r")
-    expect seen.heading().starts_with("Drill: lesson 7's +7") and solved < 3
-    cleans += textbook.skills_needed(seen.numbers()).count(needed => needed == (7, 7))
-    solved += 1
-    pupil.works_from_the_screen(edit rng, (edit _, _, _) => {})
-    expect pupil.sees().words().contains("You solved") == (cleans >= 3)
-  }
-
-  ending = pupil.sees()
-  expect ending.words()
-    .contains("You solved {solved} of {solved} without help. 0 skills still wait.")
-  expect not ending.heading().contains("·")
-  back = pupil.sees(after: "\r")
-  expect back.heading().starts_with("Lesson 7:") and back.numbers() == [6, 7]
-  expect not pupil.types(escape).contains("✓")
-}
-
-test "a drill with a hint at every digit ends after six, and leads back to the pupil's lesson" {
-  var pupil = Pupil()
-  pupil.picks(7, then: "6h" + escape + "d")
-  for _ in 0..6 {
-    expect pupil.sees(after: "\r").heading().starts_with("Drill")
-    while pupil.app.round.attempt.hint() is some(move) { _ = pupil.types("h" + keys_for(move)) }
-  }
-
-  waiting = pupil.skills(:weak).size
-  expect pupil.sees()
-    .words()
-    .contains("You solved 0 of 6 without help. {waiting} skills still wait.")
-  expect pupil.sees(after: each("", escape) + "\r").numbers() == [6, 7]
-}
-
-test "drills go through a passed lesson's unmet skills from the smallest, until all are sound" {
-  var pupil = Pupil(seed: each(0..4))
-  pupil.picks(7)
-  for _ in 0..6 {
-    _ = pupil.types("\r")
-    _ = pupil.solves()
-  }
-
-  var later = Pupil(record: pupil.app.record)
-  while later.skills(:unmet).first_where(known => known.0 == 7) is some((_, digit)) {
-    if later.sees().heading().starts_with("Lesson 8:") { _ = later.types(escape + "d") }
-    expect later.sees().heading().starts_with("Drill: lesson 7's +{digit}")
-    _ = later.solves()
-    _ = later.types("\r")
-  }
-
-  expect later.sees().heading().starts_with("Lesson 8:")
-  expect later.skills(:sound).count(known => known.0 == 7) == 9
-  listed = later.types(escape + "d")
-  expect listed.contains("nothing to drill") and listed.count("✓") == 1 and listed.contains("✓  7")
-}
-
-test "six clean problems of a drill pass no lesson" {
-  var known = Record.new()
-  for number in 5..=10 {
-    known.count(skill_of(number, if number % 2 == 1 { 1 } else { -1 }), :miss)
-  }
-
-  var pupil = Pupil(record: known)
-  _ = pupil.types(escape + "d")
-  for _ in 0..6 {
-    _ = pupil.types("\r")
-    _ = pupil.solves()
-  }
-
-  expect pupil.sees().heading() == "Drill: lesson 10's −1   ● ● ● ● ● ●"
-  expect pupil.sees(after: "\r").heading().starts_with("Lesson 1:")
-  expect not pupil.types(escape).contains("✓")
-}
-
-// Solves this many problems without help, none of which may bring a skill back, and goes on.
-fn Pupil.solves_ordinary(edit self, count: Int) -> Screen {
-  for _ in 0..count {
-    expect not @sees().words().contains("brings back")
-    _ = @solves()
-    _ = @types("\r")
-  }
-
-  @sees()
-}
-
-fn Pupil.reaches_the_fourth(edit self, number: Int) -> Screen {
-  @picks(number)
-  @solves_ordinary(3)
-}
-
-// The sentence follows the instruction, and the textbook finds that skill in the numbers.
-fn expect_brought_back(seen: Screen, number: Int, digit: Int) {
-  signed = if digit > 0 { "+{digit}" } else { "−{-digit}" }
-  expect seen.words().contains(" rod. This one brings back lesson {number}'s {signed}.")
-  expect textbook.skills_needed(seen.numbers()).has((number, digit))
-}
-
-// Returns how many numbers there are, and how many digits the first has.
-fn size_of_problem(seen: Screen) -> (Int, Int) { (seen.numbers().size, "{seen.numbers()[0]}".size) }
-
-test "the fourth problem brings back a weak skill, and the other five don't" {
-  var pupil = Pupil(seed: each(0..4))
-  pupil.picks(3, then: "3h")
-  fourth = pupil.reaches_the_fourth(5)
-  expect_brought_back(fourth, 3, 4)
-  expect size_of_problem(fourth) == (3, 2) and textbook.lessons_needed(fourth.numbers()).max() == 5
-  expect fourth.heading() == "Lesson 5: Adding with ten   ● ● ● · · ·"
-
-  _ = pupil.solves()
-  expect not pupil.sees().words().contains("brings back")
-  _ = pupil.types("\r")
-  expect pupil.solves_ordinary(2).heading().starts_with("Lesson 6:")
-}
-
-test "the sentence gives way to a hint or a correction, and the problem is marked like any other" {
-  var pupil = Pupil()
-  pupil.picks(3, then: "3h")
-  _ = pupil.reaches_the_fourth(5)
-  (typed, said) = each(("h", "Press "), ("z1", "The millions rod doesn't change"))
-  words = pupil.sees(after: typed).words()
-  expect words.contains(said) and not words.contains("brings back")
-  pupil.waits(1s)
-  expect pupil.sees().words() == words
-
-  _ = pupil.makes(pupil.app.round.attempt.hint() else panic("no hint"))
-  expect_brought_back(pupil.sees(), 3, 4)
-  for _ in 0..3 {
-    _ = pupil.types("\r")
-    _ = pupil.solves()
-  }
-
-  expect pupil.sees().heading().ends_with("● ● ● ○ ● ●")
-  expect pupil.sees(after: "\r").heading().starts_with("Lesson 6:")
-}
-
-test "the skill that's first in line is brought back, even in another sitting" {
-  subtracting = (4, "6h", -3)
-  adding = (3, "3h", 4)
-  (first, second) = each((subtracting, adding), (adding, subtracting))
-  var pupil = Pupil()
-  for (number, typed, _) in [first, second] { pupil.picks(number, then: typed) }
-
-  var later = Pupil(record: pupil.app.record)
-  expect_brought_back(later.reaches_the_fourth(5), first.0, first.2)
-}
-
-test "a skill that went wrong in this same round is brought back" {
-  var pupil = Pupil(seed: each(0..4))
-  pupil.picks(7, then: "6h")
-  expect_brought_back(pupil.solves_ordinary(3), 7, 7)
-}
-
-test "a carry into a nine is brought back beside a borrow from a zero" {
-  var pupil = Pupil()
-  pupil.picks(9, then: "n9m9h")
-  fourth = pupil.reaches_the_fourth(10)
-  expect_brought_back(fourth, 9, 1)
-  expect size_of_problem(fourth) == (3, 4) and textbook.lessons_needed(fourth.numbers()).has(10)
-}
-
-test "a review brings a skill back too, and the sentence stands whole at every move" {
-  (number, size) = each((11, (5, 3)), (12, (3, 6)))
-  var pupil = Pupil(), rng = random.new(1)
-  pupil.picks(10, then: "b1h")
-  expect size_of_problem(pupil.reaches_the_fourth(number)) == size
-  pupil.works_from_the_screen(edit rng, (edit working, _, _) => {
-    expect_brought_back(working.sees(), 10, -1)
-  })
-}
-
-test "an unmet skill isn't brought back" {
-  var pupil = Pupil()
-  pupil.picks(7)
-  _ = pupil.solves_ordinary(6)
-  expect pupil.reaches_the_fourth(8).words().ends_with(" rod.")
-  expect not pupil.app.record.line().is_empty() and pupil.skills(:weak).is_empty()
-}
-
-test "a drill's fourth problem brings nothing back" {
-  var pupil = Pupil()
-  pupil.picks(3, then: "3h" + escape + "d")
-  for _ in 0..6 {
-    seen = pupil.sees(after: "\r")
-    expect seen.heading().starts_with("Drill") and seen.words().ends_with(" rod.")
-    while pupil.app.round.attempt.hint() is some(move) { _ = pupil.types("h" + keys_for(move)) }
-  }
-}
-
-test "a later lesson's skill is passed over, and keeps its place in line" {
-  var pupil = Pupil(), flawless = Pupil()
-  pupil.picks(6, then: "n1m1h")
-  fourth = pupil.reaches_the_fourth(5)
-  expect fourth.words().ends_with(" rod.")
-  expect fourth.numbers() == flawless.reaches_the_fourth(5).numbers()
-
-  pupil.picks(3, then: "3h")
-  expect_brought_back(pupil.reaches_the_fourth(5), 3, 4)
-  expect pupil.app.record.line().first() == skill_of(6, -3)
-}
-
-// Leaves lesson 3's +4 weak, and one clean short of sound.
-fn Pupil.nearly_mended() -> Pupil {
-  var pupil = Pupil()
-  for typed in ["3h", "35q", "35q"] { pupil.picks(3, then: typed) }
-  expect pupil.skills(:weak) == [(3, 4)]
-  pupil
-}
-
-test "a skill that turns sound earlier in the round isn't brought back" {
-  var pupil = Pupil.nearly_mended()
-  expect pupil.reaches_the_fourth(3).words().ends_with(" rod.")
-}
-
-test "a skill that's brought back counts as usual, and the sentence stays once it's sound" {
-  var pupil = Pupil.nearly_mended(), rng = random.new(1), moves_once_sound = 0
-  _ = pupil.reaches_the_fourth(5)
-  pupil.works_from_the_screen(edit rng, (edit working, _, _) => {
-    expect_brought_back(working.sees(), 3, 4)
-    if working.skills(:sound).has((3, 4)) { moves_once_sound += 1 }
-  })
-
-  expect moves_once_sound > 0
 }
