@@ -1,5 +1,8 @@
 import random
+import server/scenarios { wait }
 import ./pupil { Pupil, down, escape, up }
+import ./screen { Screen }
+import ./sitting { at_home, frame_of, keys_to_solve, pick, press, shown, sit }
 
 test "the list names each lesson after its technique" {
   var pupil = Pupil()
@@ -130,4 +133,23 @@ test "a capital acts like its small letter, unless it follows [ or O in the same
     if plain.session.has_quit() { return }
     previous = if is_listing { key } else { "" }
   }
+}
+
+test "a left arrow that a slow link splits only opens the list" with scenarios {
+  rest = each("[D", "OD")
+  at_home(() => {
+    sitting = sit()
+    _ = pick(sitting, 3, then: "3h")
+    _ = pick(sitting, 1)
+    for _ in 0..3 {
+      _ = press(sitting, [keys_to_solve(Screen.of(frame_of(sitting)).numbers()), "\r"])
+    }
+
+    fourth = shown(sitting)
+    sitting.type_text("\x1b")
+    wait(80ms)
+    listed = press(sitting, [rest])
+    expect listed.contains("Large numbers") and not listed.contains("Drill")
+    expect press(sitting, ["\x1b"]) == fourth and fourth.contains("● ● ● · · ·")
+  })
 }

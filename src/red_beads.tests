@@ -1,10 +1,14 @@
 // How long a wrong move's beads stay red, and what takes them back.
+import server/scenarios {
+  HostProcess, becomes_true, read_file_bytes, set_disk_fault, wait, write_file,
+}
 import ./abacus { Direction, Move, Rod }
 import ./helpers { keys_for }
 import ./lesson { Lesson }
 import ./practice
 import ./pupil { Pupil, escape }
 import ./screen { Screen, red }
+import ./sitting { at_home, frame_of, pick, press, report_of, shown, sit }
 import ./textbook
 
 // The beads show this number, none of them is red, and the trainer says these words.
@@ -188,4 +192,67 @@ test "keys act on the beads that are drawn, and no way of taking a move back los
       }
     }
   }
+}
+
+// Waits until beads are red, or until none is, and returns how long that took, to within 5 ms.
+fn time_until(sitting: HostProcess, is_red: Bool) -> Duration {
+  start = scenarios.now()
+  while (Screen.of(frame_of(sitting)).worth_in(red) > 0) != is_red {
+    drawn = sitting.terminal_output().size
+    while sitting.terminal_output().size == drawn {
+      expect scenarios.now() - start < 30_000
+      wait(5ms)
+    }
+  }
+
+  Duration.from_ms(scenarios.now() - start)
+}
+
+// Makes a wrong move while each sync takes 0.6 s, and returns as soon as it's drawn.
+fn slip_on_a_slow_disk() -> HostProcess {
+  sitting = sit()
+  set_disk_fault(:slow(600ms))
+  _ = pick(sitting, 3, then: "3")
+  expect becomes_true(5s, () => shown(sitting).contains("Add 4"))
+  sitting.type_text("1")
+  _ = time_until(sitting, is_red: true)
+  expect Screen.of(frame_of(sitting)).beads() == 4
+  sitting
+}
+
+test "on a slow disk, a wrong move is red for its usual time" with scenarios {
+  at_home(() => {
+    sitting = slip_on_a_slow_disk()
+    expect 895ms <= time_until(sitting, is_red: false) <= 910ms
+    expect Screen.of(frame_of(sitting)).beads() == 3
+  })
+}
+
+test "on a slow disk, a bead key or a hint still takes red beads back early" with scenarios {
+  key = each("q", "h")
+  at_home(() => {
+    sitting = slip_on_a_slow_disk()
+    wait(300ms)
+    expect not press(sitting, [key]).contains("Good.")
+    expect Screen.of(frame_of(sitting)).beads() == 3
+  })
+}
+
+test "a wrong move is red for 0.9 s once it's drawn, whatever was saved first" with scenarios {
+  sync_time = each(1ms, 50ms, 400ms, 2s)
+
+  // The wrong move comes alone, after other changes, before a key that picks a rod, or twice.
+  keys = each("5", "135", "5n", "5t5")
+  at_home(() => {
+    sitting = sit()
+    set_disk_fault(:slow(sync_time))
+    sitting.type_text(keys)
+    _ = time_until(sitting, is_red: true)
+    saved = read_file_bytes(".soroban") else panic("there's no record")
+    expect 895ms <= time_until(sitting, is_red: false) <= 910ms
+
+    // The miss was saved before it was drawn.
+    write_file("copy", saved)
+    expect report_of(sit("--record copy")).contains("✗ 1 weak")
+  })
 }

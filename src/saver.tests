@@ -1,60 +1,14 @@
-// These tests run several sittings of the real main on one simulated machine.
+// When a sitting's record is saved, and what happens when a save fails.
 import file_details
 import io
-import system
-import extra/tui
-import server/scenarios {
-  CommandResult, HostProcess, becomes_true, read_file_bytes, run_command, set_disk_fault,
-  start_command, wait, write_file,
-}
-import ./helpers { keys_for }
+import server/scenarios { read_file_bytes, set_disk_fault, wait, write_file }
 import ./main
-import ./screen { Screen, red }
-import ./textbook
-
-fn at_home(scene: fn()) {
-  scenarios.run(main.main, autostart: false, settings: ["HOME=/here", "TERM=xterm-256color"], scene)
+import ./screen { Screen }
+import ./sitting {
+  Stop, at_home, frame_of, keys_to_solve, on_disk, pick, press, quit, report_of, shown, sit, stop,
 }
 
-fn frame_of(sitting: HostProcess, columns: Int = 80) -> tui.Frame {
-  var pane = tui.Pane.new(columns, 24, 0)
-  _ = pane.push(sitting.terminal_output().bytes)
-  pane.frame(0)
-}
-
-fn shown(sitting: HostProcess) -> Text { frame_of(sitting).text() }
-
-fn sit(arguments: Str = "") -> HostProcess {
-  sitting = start_command(arguments, has_terminal: true)
-  expect becomes_true(1s, () => shown(sitting).contains("Lesson"))
-  sitting
-}
-
-// Types each of these, with a pause so that Esc isn't taken for Alt, and returns the screen.
-fn press(sitting: HostProcess, typed: [Text]) -> Text {
-  for keys in typed {
-    sitting.type_text(keys)
-    wait(200ms)
-  }
-
-  shown(sitting)
-}
-
-fn pick(sitting: HostProcess, number: Int, then: Str = "") -> Text {
-  press(sitting, ["\x1b", "\x1b[H" + "\x1b[B".repeat(number - 1) + "\r" + then])
-}
-
-fn report_of(sitting: HostProcess) -> Text {
-  report = press(sitting, ["\x1b", "r"])
-  _ = press(sitting, ["\x1b", "\x1b"])
-  report
-}
-
-fn quit(sitting: HostProcess) { expect stop(sitting, :quit) == (0, "") }
-
-fn refusal(reason: Str) -> CommandResult {
-  CommandResult { exit_code: 1, stderr: "soroban: {reason}\n" }
-}
+const warning = "Your progress isn't saved"
 
 test "however a sitting stops, the next has its skills and opens on its lesson" with scenarios {
   ending = each(0..4)
@@ -92,83 +46,15 @@ test "a pass is saved with the last move, before Enter" with scenarios {
   })
 }
 
-fn keys_to_solve(numbers: [Int]) -> Text {
-  var keys = "", total = 0
-  for number in numbers {
-    for rod in reverse 0..7 {
-      digit = textbook.digit_of(number, rod)
-      for slide in textbook.slides_for(total, rod, digit) { keys.add(keys_for(slide.move())) }
-      total += digit * 10.pow(rod)
-    }
-  }
-
-  keys
-}
-
-test "a file that isn't a whole record is refused and left alone" with scenarios {
+test "a save that SIGTERM cuts into is finished, and nothing is said" with scenarios {
+  delay = each(100ms, 700ms)
   at_home(() => {
-    ann = sit("--record ann")
-    _ = pick(ann, 3, then: "3h")
-    whole = read_file_bytes("ann") else panic("nothing was saved")
-    for contents in [copy "hello".bytes, copy whole[..whole.size / 2]] {
-      write_file("bad", contents)
-      expect run_command("--record bad") == refusal("bad isn't a whole record")
-      expect read_file_bytes("bad") == contents
-    }
-  })
-}
-
-test "a record that's in use is refused, but two records are used side by side" with scenarios {
-  at_home(() => {
-    (ann, ben) = (sit("--record ann"), sit("--record ben"))
-    for keys in ["", "1", "h"] {
-      _ = press(ann, [keys])
-      before = read_file_bytes("ann")
-      expect run_command("--record ./ann") == refusal("./ann is in use by another sitting")
-      expect read_file_bytes("ann") == before
-    }
-
-    expect report_of(ben).contains("80 unmet")
-    _ = press(ben, ["13w"])
-    expect report_of(ben).contains("✓ 3 sound    ✗ 0 weak")
-    expect report_of(ann).contains("✓ 1 sound    ✗ 1 weak") and read_file_bytes(".soroban") is none
-  })
-}
-
-test "no sitting gets in while another is starting or saving" with scenarios {
-  at_home(() => simulate(only: [], () => {
-    rivals = List.filled_by(2, _ => start_command("", has_terminal: true))
-    expect becomes_true(1m, () => rivals.any(rival => shown(rival).contains("Lesson")))
-    winner = rivals.find_where(rival => shown(rival).contains("Lesson")) else panic("none started")
-    rivals[winner].type_text("13w")
-    latecomer = start_command("", has_terminal: true)
-    expect latecomer.wait_for_exit(1m) == 1 and rivals[1 - winner].wait_for_exit(1m) == 1
-    expect becomes_true(1m, () => shown(rivals[winner]).contains("That's it"))
-    expect not rivals[winner].terminal_output().contains("isn't saved")
-  }))
-}
-
-test "it refuses to start with no home folder, or a record that can't be read" with scenarios {
-  home = each("UNRELATED=1", "HOME=", "HOME=/nowhere", "HOME=nobody")
-  scenarios.run(main.main, autostart: false, settings: [home], () => {
-    expect run_command("") == refusal("there's no home folder, so name a file with --record")
-    write_file("class/ann", "")
-    expect run_command("--record class")
-      == refusal("can't read the record: \"class\": it's a folder")
-    scenarios.main_host().edit_disk(disk => disk.denied = ["class/ann"])
-    expect run_command("--record class/ann")
-      == refusal("can't read the record: \"class/ann\": access is denied")
-    quit(sit("--record ben"))
-  })
-}
-
-test "--help gives the usage, wrong arguments are refused, and neither makes a record"
-    with scenarios {
-  at_home(() => {
-    help = run_command("--help")
-    expect help.exit_code == 0 and help.stdout.contains("--record FILE")
-    expect run_command("--record").exit_code == 2 and run_command("ann").exit_code == 2
-    expect read_file_bytes(".soroban") is none
+    sitting = sit()
+    set_disk_fault(:slow(600ms))
+    sitting.type_text("1")
+    wait(delay)
+    expect stop(sitting, :term) == (143, "")
+    expect report_of(sit()).contains("✓ 1 sound")
   })
 }
 
@@ -196,8 +82,6 @@ test "while saves fail the screen says so, and a later save has all that they mi
     expect lines[4].contains("+3✓") and lines[8].contains("+4✗") and lines[1].contains("78 unmet")
   })
 }
-
-const warning = "Your progress isn't saved"
 
 // Returns a record on lesson 9, with one sound skill and one weak one.
 fn make_backup() -> List<u8> {
@@ -237,25 +121,42 @@ test "notes that are written over the record are kept until the file is emptied"
   })
 }
 
-// The ways to stop a sitting, and the exit code of each with and without unsaved progress.
-table Stop | if_saved: Int | if_unsaved: Int {
-  quit     | 0             | 1
-  ctrl_c   | 130           | 130
-  term     | 143           | 143
-  hang_up  | 129           | 129
+// The pupil's .soroban is a link into a folder that isn't there.
+fn with_drive_unplugged(scene: fn()) {
+  scenarios.run(main.main, autostart: false, settings: ["HOME=pupil"], () => {
+    on_disk(() => {
+      io.make_folders("pupil")
+      file_details.make_symlink("../gone/r", "pupil/.soroban")
+    })
+
+    scene()
+  })
 }
 
-// Returns the exit code, and what's left on the terminal once it has been put back.
-fn stop(sitting: HostProcess, way: Stop) -> (Int, Text) {
-  match way {
-    :quit => _ = press(sitting, ["\x1b", "q"])
-    :ctrl_c => sitting.type_text("\x03")
-    :term => sitting.signal(:term)
-    :hang_up => sitting.signal(:hup)
-  }
+test "a record that's linked to a missing drive is new, and is saved once that's there"
+    with scenarios {
+  with_drive_unplugged(() => {
+    sitting = sit()
+    expect shown(sitting).contains("Lesson 1:") and press(sitting, ["1"]).contains(warning)
+    on_disk(() => io.make_folders("gone"))
+    expect not press(sitting, ["3"]).contains(warning)
+    quit(sitting)
+    on_disk(() => {
+      expect file_details.link_target("pupil/.soroban") == "../gone/r".bytes
+    })
 
-  exit_code = sitting.wait_for_exit(10s) else panic("it didn't stop")
-  (exit_code, frame_of(sitting, columns: 200).text().trim())  // At 80, a long line would wrap.
+    expect report_of(sit("--record gone/r")).contains("✓ 2 sound")
+  })
+}
+
+test "a record that comes with the missing drive is kept" with scenarios {
+  with_drive_unplugged(() => {
+    (backup, sitting) = (make_backup(), sit())
+    _ = press(sitting, ["1"])
+    write_file("gone/r", backup)
+    expect press(sitting, ["3"]).contains(warning)
+    expect stop(sitting, :quit).0 == 1 and read_file_bytes("gone/r") == backup
+  })
 }
 
 const no_such = "soroban: your progress isn't saved in no/such: no such file or folder"
@@ -286,10 +187,6 @@ table Trouble     | reason: Str {
   folder_in_place | "it's a folder"
   other_contents  | "it has changed since it was read"
   other_sitting   | "it's busy"
-}
-
-fn on_disk(change: fn() fails io.Error) {
-  scenarios.main_host().run_function(() => change() catch e { panic("{e}") })
 }
 
 // Makes saves to class/ann fail.
@@ -333,151 +230,5 @@ test "a move that comes together with Ctrl-C isn't lost without a word" with sce
     sitting = sit("--record no/such")
     sitting.type_text("1\x03")
     expect sitting.wait_for_exit(1s) == 130 and shown(sitting).trim() == no_such
-  })
-}
-
-test "a save that SIGTERM cuts into is finished, and nothing is said" with scenarios {
-  delay = each(100ms, 700ms)
-  at_home(() => {
-    sitting = sit()
-    set_disk_fault(:slow(600ms))
-    sitting.type_text("1")
-    wait(delay)
-    expect stop(sitting, :term) == (143, "")
-    expect report_of(sit()).contains("✓ 1 sound")
-  })
-}
-
-test "a left arrow that a slow link splits only opens the list" with scenarios {
-  rest = each("[D", "OD")
-  at_home(() => {
-    sitting = sit()
-    _ = pick(sitting, 3, then: "3h")
-    _ = pick(sitting, 1)
-    for _ in 0..3 {
-      _ = press(sitting, [keys_to_solve(Screen.of(frame_of(sitting)).numbers()), "\r"])
-    }
-
-    fourth = shown(sitting)
-    sitting.type_text("\x1b")
-    wait(80ms)
-    listed = press(sitting, [rest])
-    expect listed.contains("Large numbers") and not listed.contains("Drill")
-    expect press(sitting, ["\x1b"]) == fourth and fourth.contains("● ● ● · · ·")
-  })
-}
-
-// Waits until beads are red, or until none is, and returns how long that took, to within 5 ms.
-fn time_until(sitting: HostProcess, is_red: Bool) -> Duration {
-  start = scenarios.now()
-  while (Screen.of(frame_of(sitting)).worth_in(red) > 0) != is_red {
-    drawn = sitting.terminal_output().size
-    while sitting.terminal_output().size == drawn {
-      expect scenarios.now() - start < 30_000
-      wait(5ms)
-    }
-  }
-
-  Duration.from_ms(scenarios.now() - start)
-}
-
-// Makes a wrong move while each sync takes 0.6 s, and returns as soon as it's drawn.
-fn slip_on_a_slow_disk() -> HostProcess {
-  sitting = sit()
-  set_disk_fault(:slow(600ms))
-  _ = pick(sitting, 3, then: "3")
-  expect becomes_true(5s, () => shown(sitting).contains("Add 4"))
-  sitting.type_text("1")
-  _ = time_until(sitting, is_red: true)
-  expect Screen.of(frame_of(sitting)).beads() == 4
-  sitting
-}
-
-test "on a slow disk, a wrong move is red for its usual time" with scenarios {
-  at_home(() => {
-    sitting = slip_on_a_slow_disk()
-    expect 895ms <= time_until(sitting, is_red: false) <= 910ms
-    expect Screen.of(frame_of(sitting)).beads() == 3
-  })
-}
-
-test "on a slow disk, a bead key or a hint still takes red beads back early" with scenarios {
-  key = each("q", "h")
-  at_home(() => {
-    sitting = slip_on_a_slow_disk()
-    wait(300ms)
-    expect not press(sitting, [key]).contains("Good.")
-    expect Screen.of(frame_of(sitting)).beads() == 3
-  })
-}
-
-test "a wrong move is red for 0.9 s once it's drawn, whatever was saved first" with scenarios {
-  sync_time = each(1ms, 50ms, 400ms, 2s)
-
-  // The wrong move comes alone, after other changes, before a key that picks a rod, or twice.
-  keys = each("5", "135", "5n", "5t5")
-  at_home(() => {
-    sitting = sit()
-    set_disk_fault(:slow(sync_time))
-    sitting.type_text(keys)
-    _ = time_until(sitting, is_red: true)
-    saved = read_file_bytes(".soroban") else panic("there's no record")
-    expect 895ms <= time_until(sitting, is_red: false) <= 910ms
-
-    // The miss was saved before it was drawn.
-    write_file("copy", saved)
-    expect report_of(sit("--record copy")).contains("✗ 1 weak")
-  })
-}
-
-// The pupil's .soroban is a link into a folder that isn't there.
-fn with_drive_unplugged(scene: fn()) {
-  scenarios.run(main.main, autostart: false, settings: ["HOME=pupil"], () => {
-    on_disk(() => {
-      io.make_folders("pupil")
-      file_details.make_symlink("../gone/r", "pupil/.soroban")
-    })
-
-    scene()
-  })
-}
-
-test "a record that's linked to a missing drive is new, and is saved once that's there"
-    with scenarios {
-  with_drive_unplugged(() => {
-    sitting = sit()
-    expect shown(sitting).contains("Lesson 1:") and press(sitting, ["1"]).contains(warning)
-    on_disk(() => io.make_folders("gone"))
-    expect not press(sitting, ["3"]).contains(warning)
-    quit(sitting)
-    on_disk(() => {
-      expect file_details.link_target("pupil/.soroban") == "../gone/r".bytes
-    })
-
-    expect report_of(sit("--record gone/r")).contains("✓ 2 sound")
-  })
-}
-
-test "a record that comes with the missing drive is kept" with scenarios {
-  with_drive_unplugged(() => {
-    (backup, sitting) = (make_backup(), sit())
-    _ = press(sitting, ["1"])
-    write_file("gone/r", backup)
-    expect press(sitting, ["3"]).contains(warning)
-    expect stop(sitting, :quit).0 == 1 and read_file_bytes("gone/r") == backup
-  })
-}
-
-test "in a home folder that's there, .soroban opens just as it does with --record" with scenarios {
-  target = each("new", "notes", "../pupil", "../gone/r", "/gone/r", "link", "notes/r", ".soroban")
-  scenarios.run(main.main, autostart: false, settings: ["HOME=pupil"], () => {
-    write_file("pupil/notes", "my notes")
-    on_disk(() => {
-      file_details.make_symlink("../gone/r", "pupil/link")
-      file_details.make_symlink(system.any_path(target), "pupil/.soroban")
-    })
-
-    // With no terminal, a sitting ends as soon as it has opened its record.
-    expect run_command("") == run_command("--record pupil/.soroban")
   })
 }
