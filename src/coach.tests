@@ -1,5 +1,5 @@
-import random
 import ./helpers { minus, plus, showing, step_of }
+import ./round { played }
 import ./textbook { Slide, rod_names }
 
 fn reason_for(number: Int, change: Int) -> Text { reason(step_of(number, change)) }
@@ -232,23 +232,11 @@ test "the first introductions name the keys" {
   expect introduction(:five_bead).contains("Press 5 to bring it down, and t to lift it.")
 }
 
-// Sums up a round in which the pupil took a hint in this many problems.
-fn summary_after(lesson: Lesson, hints: Int) -> Text {
-  var rng = random.new(1), current = Round.new(lesson)
-  for position in 0..round.problem_count {
-    if position > 0 { current.set_next_problem(edit rng) }
-    if position < hints { _ = current.take_hint() }
-    while current.attempt.hint() is some(move) { _ = current.play(move) }
-  }
-
-  summary(current)
-}
-
 test "the summary gives the score, and what comes next" {
-  expect summary_after(:add_with_ten, hints: 2)
+  expect summary(played(:add_with_ten, hints: 2))
     == "You solved 4 of 6 without help. Lesson passed! Next: Subtracting with ten."
-  expect summary_after(:add_with_ten, hints: 3)
+  expect summary(played(:add_with_ten, hints: 3))
     == "You solved 3 of 6 without help. It takes 4 to pass, so let's go through it once more."
-  expect summary_after(:large_numbers, hints: 0)
+  expect summary(played(:large_numbers, hints: 0))
     == "You solved 6 of 6 without help. That was the last lesson. Well done! Stay on for more practice."
 }

@@ -9,7 +9,7 @@ fn Round.columns(self) -> List<List<Term>> {
 }
 
 // Plays a whole round, and takes a hint in as many problems as `hints` says.
-fn played(chosen: Lesson, hints: Int, seed: Int = 1, weak: Skill? = none) -> Round {
+pub fn played(chosen: Lesson, hints: Int, seed: Int = 1, weak: Skill? = none) -> Round {
   var rng = random.new(seed), current = Round.new(chosen)
   for position in 0..problem_count {
     expect not current.is_over() and not current.is_passed()
