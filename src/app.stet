@@ -45,12 +45,15 @@ pub type App {
   }
   // A key that asked for beads which the rod doesn't have leaves nothing to take back.
   claim if @slip is some(move) { @round.attempt.beads.after(move) is not none }
+  // A drill leaves the pupil's lesson alone.
+  claim if @round.is_drill() { @round.lesson == @record.lesson }
   // Only a move or a hint can make a skill weak.
   claim every method except [slide, ask_for_hint] { @record.blames_only(old @record, none) }
   // A skill is only brought back if it's weak when the problem is set.
   claim every method {
-    if @round.brought_back is some(skill) and @record.state(skill) is not :weak {
-      (old @round).brought_back == skill and (old @round).attempt.problem == @round.attempt.problem
+    if @round.brought_back() is some(skill) and @record.state(skill) is not :weak {
+      (old @round).brought_back() == skill
+        and (old @round).attempt.problem == @round.attempt.problem
     }
   }
 
@@ -59,8 +62,8 @@ pub fn App.new(seed: Int, take record: Record) -> App {
 }
 
 pub fn App.begin(edit self, lesson: Lesson) {
-  claim @round.lesson() == lesson and @round.attempt.is_untouched() and @slip is none
-  claim @record.lesson == lesson
+  claim @round.lesson == lesson and @round.attempt.is_untouched() and @slip is none
+  claim @record.lesson == lesson and not @round.is_drill()
 
   @record.begin(lesson)
   @start(Round.new(lesson))
@@ -76,14 +79,13 @@ pub fn App.begin_drill(edit self) -> Bool {
 
   claim identical(@record, old @record)
 
-  first = @record.line().first() else return false
-  drill = Round.drill(edit @rng, first)
+  drill = Round.drill(edit @rng, @record) else return false
   @start(drill)
   true
 }
 
 fn App.start(edit self, take fresh: Round) {
-  require fresh.brought_back is none
+  require fresh.brought_back() is none
 
   @round = fresh
   @selected = 0
@@ -145,7 +147,7 @@ pub fn App.slide(edit self, direction: Direction, amount: Amount) {
     @record.count(Skill.for_step(task.step), if verdict is :wrong(_) { :miss } else { :clean })
   }
 
-  if @round.is_passed() { @record.pass(@round.lesson()) }
+  if @round.is_passed() { @record.pass(@round.lesson) }
 }
 
 pub fn App.ask_for_hint(edit self) {
@@ -168,12 +170,6 @@ pub fn App.take_back(edit self) {
   @slip = none
 }
 
-// A drill ends early if no skill waits when a problem is solved.
-pub fn App.is_round_over(self) -> Bool {
-  @round.is_over()
-    or (@round.is_drill() and @round.attempt.is_solved() and @record.line().is_empty())
-}
-
 // Moves on once the problem is solved.
 pub fn App.go_on(edit self) {
   claim if (old @round).attempt.is_solved() {
@@ -185,30 +181,22 @@ pub fn App.go_on(edit self) {
   // Nobody is moved to another lesson without passing this one, and then only to the next. A
   // drill leads back to the pupil's lesson.
   claim if (old @round).is_drill() {
-    @round.is_drill() or @round.lesson() == old @record.lesson
+    @round.is_drill() or @round.lesson == old @record.lesson
   } else if (old @round).is_passed() and (old @round).attempt.is_solved() {
-    @round.lesson().number() == min((old @round).lesson().number() + 1, Lesson.all.size)
+    @round.lesson.number() == min((old @round).lesson.number() + 1, Lesson.all.size)
   } else {
-    @round.lesson() == (old @round).lesson()
+    @round.lesson == (old @round).lesson
   }
 
   // A lesson's fourth problem brings a skill back whenever there's one to bring.
   claim if not (old @round).is_drill()
       and (old @round).attempt.is_solved()
       and (old @round).marks().size == 3 {
-    @round.brought_back == (old @record).skill_to_bring_back((old @round).lesson())
+    @round.brought_back() == (old @record).skill_to_bring_back((old @round).lesson)
   }
 
   if not @round.attempt.is_solved() { return }
-  if @is_round_over() {
-    return @begin(if @round.is_drill() { @record.lesson } else { @round.next_lesson() })
-  }
-
-  if @round.is_drill() {
-    @round.set_next_problem(edit @rng, drilled: @record.line()[0])
-  } else {
-    @round.set_next_problem(edit @rng, weak: @record.skill_to_bring_back(@round.lesson()))
-  }
-
+  if @round.is_over(@record) { return @begin(@round.next_lesson()) }
+  @round.set_next_problem(edit @rng, @record)
   @remark = :new_problem
 }

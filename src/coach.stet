@@ -3,6 +3,7 @@ import ./abacus { Abacus, Amount, Direction, Move, Rod, can_slide, rod_count, un
 import ./judge { Mistake }
 import ./keys
 import ./lesson { Lesson }
+import ./record { Record }
 import ./round { Round }
 import ./skill { Skill }
 import ./step { Step }
@@ -24,26 +25,26 @@ pub table introduction(lesson: Lesson) -> Str {
 
 pub fn reminder(brought_back: Skill) -> Text { "This one brings back {brought_back.title()}." }
 
-// Sums up a round that's over, and says what comes next.
-pub fn summary(finished: Round) -> Text {
+// Sums up a round that's over.
+pub fn summary(finished: Round, record: Record) -> Text {
+  outlook = match finished.kind {
+    :lesson(_) => advice(finished)
+    :drill(_) => "{record.line().size.with_noun("skill still waits", "skills still wait")}."
+  }
+
+  "You solved {finished.clean_count()} of {finished.marks().size} without help. {outlook}"
+}
+
+// Says what comes after a lesson's round.
+fn advice(finished: Round) -> Text {
   next = finished.next_lesson()
-  advice = if not finished.is_passed() {
+  if not finished.is_passed() {
     "It takes {round.pass_mark} to pass, so let's go through it once more."
-  } else if next == finished.lesson() {
+  } else if next == finished.lesson {
     "That was the last lesson. Well done! Stay on for more practice."
   } else {
     "Lesson passed! Next: {next.title}."
   }
-
-  "{score(finished)} {advice}"
-}
-
-pub fn drill_summary(finished: Round, waiting: Size) -> Text {
-  "{score(finished)} {waiting.with_noun("skill still waits", "skills still wait")}."
-}
-
-fn score(finished: Round) -> Text {
-  "You solved {finished.clean_count()} of {finished.marks().size} without help."
 }
 
 table rod_name(rod: Rod) -> Str {

@@ -233,10 +233,10 @@ test "the first introductions name the keys" {
 }
 
 test "the summary gives the score, and what comes next" {
-  expect summary(played(:add_with_ten, hints: 2))
+  expect summary(played(:add_with_ten, hints: 2), Record.new())
     == "You solved 4 of 6 without help. Lesson passed! Next: Subtracting with ten."
-  expect summary(played(:add_with_ten, hints: 3))
+  expect summary(played(:add_with_ten, hints: 3), Record.new())
     == "You solved 3 of 6 without help. It takes 4 to pass, so let's go through it once more."
-  expect summary(played(:large_numbers, hints: 0))
+  expect summary(played(:large_numbers, hints: 0), Record.new())
     == "You solved 6 of 6 without help. That was the last lesson. Well done! Stay on for more practice."
 }

@@ -40,10 +40,7 @@ pub fn press(edit app: App, key: Key, sees_beads: Bool) -> Bool {
     :right => app.select(app.selected - 1)
     :enter | :char(' ') => app.go_on()
     :char('h' | 'H' | '?') => if sees_beads { app.ask_for_hint() }
-    :escape => {
-      cursor = if app.round.is_drill() { app.record.lesson } else { app.round.lesson() }
-      app.page = :list(LessonList { cursor })
-    }
+    :escape => app.page = :list(LessonList { cursor: app.round.lesson })
     :char(letter) => return press_letter(edit app, letter.lower_ascii(), sees_beads)
     else => return false
   }

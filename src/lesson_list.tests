@@ -56,7 +56,7 @@ test "the list leaves the problem alone, and q quits only from there" {
   _ = pupil.types(escape)
   _ = pupil.types("3" + down)
   expect not pupil.types(escape).contains("Large numbers")
-  expect pupil.app.round.lesson() == :unit_beads and pupil.app.round.attempt.beads.value() == 1
+  expect pupil.app.round.lesson == :unit_beads and pupil.app.round.attempt.beads.value() == 1
 
   _ = pupil.types(escape + "q")
   expect pupil.session.has_quit()

@@ -15,7 +15,7 @@ test "a pupil climbs through every lesson" {
     }
   }
 
-  expect pupil.app.round.lesson() == :large_numbers
+  expect pupil.app.round.lesson == :large_numbers
   expect pupil.types(escape).count("✓") == 12
 }
 

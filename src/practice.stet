@@ -27,14 +27,13 @@ pub fn draw(app: App) -> Bool {
 
 // There's a mark for each problem: full if it was solved without help, and hollow if with it.
 fn heading(app: App) {
-  title = if app.round.drilled is some(drilled) {
-    "Drill: {drilled.title()}"
-  } else {
-    "Lesson {app.round.lesson().number()}: {app.round.lesson().title}"
+  title = match app.round.kind {
+    :lesson(_) => "Lesson {app.round.lesson.number()}: {app.round.lesson.title}"
+    :drill(skill) => "Drill: {skill.title()}"
   }
 
   marks = app.round.marks().map(is_clean => if is_clean { " ●" } else { " ○" })
-  to_come = if app.is_round_over() { 0 } else { round.problem_count - marks.size }
+  to_come = if app.round.is_over(app.record) { 0 } else { round.problem_count - marks.size }
   ui.styled_text(
     [
       Run { text: " {title}  ", style: strong },

@@ -6,6 +6,7 @@ import ./abacus { Move }
 import ./attempt { Attempt, Verdict }
 import ./lesson { Lesson }
 import ./problem { Problem, Term }
+import ./record { Record }
 import ./setter { Level }
 import ./skill { Skill }
 
@@ -18,29 +19,33 @@ pub const pass_mark = 4
 
 data Solved { terms: List<Term>, is_clean: Bool }
 
+// A lesson's problem may bring a skill back, and each of a drill's is set for one.
+pub type Kind = lesson(brought_back: Skill?) | drill(Skill)
+
 pub type Round {
+  // The pupil's lesson when the round began, which a drill leads back to.
+  pub readonly lesson: Lesson,
+  pub readonly kind: Kind,
   pub readonly attempt: Attempt,
-  // In a drill, the skill that this problem is for.
-  pub readonly drilled: Skill? = none,
-  // In a lesson, the skill that this problem brings back.
-  pub readonly brought_back: Skill? = none,
   earlier: List<Solved> = [],
   needed_help: Bool = false,
   // Whether the digit that's being worked has had a wrong move or a hint.
   pub readonly is_digit_missed: Bool = false,
 }
+  // A lesson sets only its own problems.
+  claim if @kind is :lesson(_) { @attempt.problem.lesson == @lesson }
   // A drill's problem uses its skill, and nothing from after that skill's lesson.
-  claim if @drilled is some(skill) {
+  claim if @kind is :drill(skill) {
     @attempt.problem.calls_for(skill)
       and every task in @attempt.problem.tasks { skill.lesson.holds_no_surprise(task.step) }
   }
   // A problem that brings a skill back uses both that skill and its lesson's own technique.
-  claim if @brought_back is some(skill) {
+  claim if @brought_back() is some(skill) {
     @attempt.problem.calls_for(skill)
       and @attempt.problem.tasks.any(task => @attempt.problem.lesson.drills(task.step))
   }
   // Only the fourth problem of a lesson brings a skill back.
-  claim if @brought_back is not none { @earlier.size == 3 and @drilled is none }
+  claim if @brought_back() is not none { @earlier.size == 3 }
 
 // A lesson's first problem, which its introduction talks the pupil through.
 table example_terms(lesson: Lesson) -> List<Term> {
@@ -59,22 +64,32 @@ table example_terms(lesson: Lesson) -> List<Term> {
 }
 
 pub fn Round.new(lesson: Lesson) -> Round {
-  claim result.lesson() == lesson and result.attempt.is_untouched() and not result.is_drill()
+  claim result.lesson == lesson and result.attempt.is_untouched() and not result.is_drill()
 
   example =
     Problem.of(lesson, example_terms(lesson)) else panic("the example doesn't suit its lesson")
-  Round { attempt: Attempt.new(example) }
+  Round { lesson, kind: :lesson(none), attempt: Attempt.new(example) }
 }
 
-pub fn Round.drill(edit rng: Rng, skill: Skill) -> Round {
-  claim result.drilled == skill and result.attempt.is_untouched()
+// Returns none if no skill waits for a drill.
+pub fn Round.drill(edit rng: Rng, record: Record) -> Round? {
+  claim if result is some(drill) {
+    drill.kind is :drill(skill)
+      and record.line().first() == skill
+      and drill.lesson == record.lesson
+      and drill.attempt.is_untouched()
+  }
 
-  Round { attempt: Attempt.new(setter.make_up_for(edit rng, skill)), drilled: skill }
+  first = try record.line().first()
+  attempt = Attempt.new(setter.make_up_for(edit rng, first))
+  Round { lesson: record.lesson, kind: :drill(first), attempt }
 }
 
-pub fn Round.is_drill(self) -> Bool { @drilled is not none }
+pub fn Round.is_drill(self) -> Bool { @kind is :drill(_) }
 
-pub fn Round.lesson(self) -> Lesson { @attempt.problem.lesson }
+pub fn Round.brought_back(self) -> Skill? {
+  if @kind is :lesson(skill) { skill } else { none }
+}
 
 pub fn Round.is_on_example(self) -> Bool { @earlier.is_empty() and not @is_drill() }
 
@@ -87,15 +102,19 @@ pub fn Round.marks(self) -> List<Bool> {
 
 pub fn Round.clean_count(self) -> Int { @marks().count(is_clean => is_clean) }
 
-pub fn Round.is_over(self) -> Bool { @marks().size == problem_count }
+// A drill ends early if no skill waits when a problem is solved.
+pub fn Round.is_over(self, record: Record) -> Bool {
+  @marks().size == problem_count
+    or (@is_drill() and @attempt.is_solved() and record.line().is_empty())
+}
 
 pub fn Round.is_passed(self) -> Bool {
-  not @is_drill() and @is_over() and @clean_count() >= pass_mark
+  not @is_drill() and @marks().size == problem_count and @clean_count() >= pass_mark
 }
 
 // Returns the lesson to take once this round is over.
 pub fn Round.next_lesson(self) -> Lesson {
-  if @is_passed() and @lesson().next() is some(next) { next } else { @lesson() }
+  if @is_passed() and @lesson.next() is some(next) { next } else { @lesson }
 }
 
 pub fn Round.play(edit self, move: Move) -> Verdict {
@@ -122,33 +141,34 @@ pub fn Round.take_hint(edit self) -> Move? {
   move
 }
 
-// A drill has to be given the skill that its next problem is for. A lesson may be given a weak
-// skill, which is brought back if the next problem is the one for that.
-pub fn Round.set_next_problem(
-  edit self,
-  edit rng: Rng,
-  drilled: Skill? = none,
-  weak: Skill? = none,
-) {
-  require @attempt.is_solved() and not @is_over() and (drilled is not none) == @is_drill()
-  require if weak is some(skill) { not @is_drill() and skill.is_allowed_in(@lesson()) }
-  claim @brought_back == if (old self).marks().size == 3 { weak } else { none }
-  claim @drilled == drilled and @attempt.is_untouched()
-  claim @is_drill() or @lesson() == (old self).lesson()
+// The record says which skill is drilled next, or is brought back.
+pub fn Round.set_next_problem(edit self, edit rng: Rng, record: Record) {
+  require @attempt.is_solved() and not @is_over(record)
+  claim @lesson == old @lesson and @attempt.is_untouched()
+  claim @kind
+    == if (old self).is_drill() {
+      :drill(record.line()[0])
+    } else {
+      :lesson(if (old self).marks().size == 3 { record.skill_to_bring_back(@lesson) } else { none })
+    }
+
+  position = @earlier.size + 1
+  level: Level = if position < first_harder { :easier } else { :harder }
+  kind: Kind = match @kind {
+    :lesson(_) if position == brings_back_at => :lesson(record.skill_to_bring_back(@lesson))
+    :lesson(_) => :lesson(none)
+    :drill(_) => :drill(record.line()[0])
+  }
 
   @earlier.push(Solved { terms: @attempt.problem.terms, is_clean: not @needed_help })
-  (@needed_help, @brought_back) = (false, none)
-  level: Level = if @earlier.size < first_harder { :easier } else { :harder }
-  brought_back = if @earlier.size == brings_back_at { weak } else { none }
   loop {
-    next = if drilled is some(skill) {
-      setter.make_up_for(edit rng, skill)
-    } else {
-      setter.make_up(edit rng, @lesson(), level, brought_back)
+    next = match kind {
+      :lesson(brought_back) => setter.make_up(edit rng, @lesson, level, brought_back)
+      :drill(skill) => setter.make_up_for(edit rng, skill)
     }
 
     if @earlier.all(solved => solved.terms != next.terms) {
-      (@attempt, @drilled, @brought_back) = (Attempt.new(next), drilled, brought_back)
+      (@kind, @attempt, @needed_help) = (kind, Attempt.new(next), false)
       return
     }
   }

@@ -8,12 +8,18 @@ fn Round.columns(self) -> List<List<Term>> {
   @earlier.map(solved => solved.terms) + [@attempt.problem.terms]
 }
 
+fn record_with(weak: Skill?) -> Record {
+  var record = Record.new()
+  if weak is some(missed) { record.count(missed, :miss) }
+  record
+}
+
 // Plays a whole round, and takes a hint in as many problems as `hints` says.
 pub fn played(chosen: Lesson, hints: Int, seed: Int = 1, weak: Skill? = none) -> Round {
   var rng = random.new(seed), current = Round.new(chosen)
   for position in 0..problem_count {
-    expect not current.is_over() and not current.is_passed()
-    if position > 0 { current.set_next_problem(edit rng, weak: weak) }
+    expect not current.is_over(record_with(weak)) and not current.is_passed()
+    if position > 0 { current.set_next_problem(edit rng, record_with(weak)) }
     if position < hints { _ = current.take_hint() }
     current.solve()
   }
@@ -36,7 +42,7 @@ test "a wrong move counts as help, but a hint after the answer doesn't" {
   var rng = random.new(1), current = Round.new(:unit_beads)
   _ = current.play(plus(5))
   current.solve()
-  current.set_next_problem(edit rng)
+  current.set_next_problem(edit rng, Record.new())
   current.solve()
   _ = current.take_hint()
   expect current.marks() == [false, true]
@@ -61,14 +67,25 @@ test "the last three problems have one more number, and start with one more digi
 
 test "no problem comes twice in a drill, even of one skill" (seed: Int) {
   var rng = random.new(seed), columns = Set<List<Term>>()
-  var current = Round.drill(edit rng, skill_of(3, 1))
+  waiting = record_with(weak: skill_of(3, 1))
+  var current = Round.drill(edit rng, waiting) else panic("there's nothing to drill")
   for position in 0..6 {
-    if position > 0 { current.set_next_problem(edit rng, skill_of(3, 1)) }
+    if position > 0 { current.set_next_problem(edit rng, waiting) }
     columns.add(current.attempt.problem.terms)
     current.solve()
   }
 
-  expect columns.size == 6 and current.is_over() and not current.is_passed()
+  expect columns.size == 6 and current.is_over(waiting) and not current.is_passed()
+}
+
+test "a drill is over early only once a problem is solved, and leads to the pupil's lesson" {
+  var rng = random.new(1), waiting = record_with(weak: skill_of(3, 1))
+  waiting.begin(:add_with_both)
+  var current = Round.drill(edit rng, waiting) else panic("there's nothing to drill")
+  expect not current.is_over(Record.new())
+  current.solve()
+  expect current.is_over(Record.new()) and not current.is_over(waiting)
+  expect current.next_lesson() == :add_with_both
 }
 
 test "a round that brings a skill back keeps its sizes, and has no problem twice" (

@@ -8,14 +8,8 @@ import ./styles { Paragraph, paragraph, praise, strong }
 pub fn words(app: App) -> List<Paragraph> {
   task = app.round.attempt.task() else {
     var said: List<Paragraph> = [paragraph("That's it: {app.round.attempt.beads.value()}.", praise)]
-    if app.is_round_over() {
-      summary = if app.round.is_drill() {
-        coach.drill_summary(app.round, app.record.line().size)
-      } else {
-        coach.summary(app.round)
-      }
-
-      said.push(paragraph("\n{summary}"))
+    if app.round.is_over(app.record) {
+      said.push(paragraph("\n{coach.summary(app.round, app.record)}"))
     }
 
     return said + [paragraph("\nPress Enter to go on.", strong)]
@@ -42,9 +36,9 @@ pub fn words(app: App) -> List<Paragraph> {
 }
 
 fn reminder(current: Round) -> List<Paragraph> {
-  if current.brought_back is some(weak) { [paragraph(coach.reminder(weak))] } else { [] }
+  if current.brought_back() is some(weak) { [paragraph(coach.reminder(weak))] } else { [] }
 }
 
 fn introduction(current: Round) -> List<Paragraph> {
-  if current.is_on_example() { [paragraph(coach.introduction(current.lesson()))] } else { [] }
+  if current.is_on_example() { [paragraph(coach.introduction(current.lesson))] } else { [] }
 }
