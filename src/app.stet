@@ -28,9 +28,10 @@ pub type App {
   pub readonly round: Round,
   pub readonly selected: Rod = 0,
   pub readonly remark: Remark = :new_problem,
-  pub readonly wrong_moves: Size = 0,
   // A wrong move whose beads are shown in red until it's taken back. The attempt never includes it.
   pub readonly slip: Move? = none,
+  // Tells each slip from the one before, so that the view can time it afresh.
+  pub readonly slip_id: Size = 0,
   pub page: Page = :abacus,
 }
   // What the trainer says is never stale: it's about the beads and the step as they are now.
@@ -133,18 +134,13 @@ pub fn App.slide(edit self, direction: Direction, amount: Amount) {
 
   // The pupil is looking at the slip's beads, and a move would be judged on other ones.
   if @slip is not none { return @take_back() }
-  task = @round.attempt.task() else return
+  if @round.attempt.is_solved() { return }
   move = Move { rod: @selected, direction, amount }
-  has_counted = @round.is_digit_missed
-  verdict = @round.play(move)
+  verdict = @round.play(edit @record, move)
   @remark = :judged(move, verdict)
-  if verdict is :wrong(_) {
-    @wrong_moves += 1
-    if @round.attempt.beads.after(move) is not none { @slip = move }
-  }
-
-  if not has_counted and verdict is not :step_goes_on {
-    @record.count(Skill.for_step(task.step), if verdict is :wrong(_) { :miss } else { :clean })
+  if verdict is :wrong(_) and @round.attempt.beads.after(move) is not none {
+    @slip = move
+    @slip_id += 1
   }
 
   if @round.is_passed() { @record.pass(@round.lesson) }
@@ -155,11 +151,7 @@ pub fn App.ask_for_hint(edit self) {
   claim @round.attempt.is_solved() or @remark is :hint(_)
   claim @record.blames_only(old @record, (old self).skill_in_hand())
 
-  if not @round.is_digit_missed and @round.attempt.task() is some(task) {
-    @record.count(Skill.for_step(task.step), :miss)
-  }
-
-  move = @round.take_hint() else return
+  move = @round.take_hint(edit @record) else return
   @remark = :hint(move)
   @slip = none
 }

@@ -6,9 +6,10 @@ import ./abacus { Move }
 import ./attempt { Attempt, Verdict }
 import ./lesson { Lesson }
 import ./problem { Problem, Term }
-import ./record { Record }
+import ./record { Outcome, Record }
 import ./setter { Level }
 import ./skill { Skill }
+import ./step { Step }
 
 pub const problem_count = 6
 const first_harder = 3
@@ -30,7 +31,7 @@ pub type Round {
   earlier: List<Solved> = [],
   needed_help: Bool = false,
   // Whether the digit that's being worked has had a wrong move or a hint.
-  pub readonly is_digit_missed: Bool = false,
+  is_digit_missed: Bool = false,
 }
   // A lesson sets only its own problems.
   claim if @kind is :lesson(_) { @attempt.problem.lesson == @lesson }
@@ -117,28 +118,39 @@ pub fn Round.next_lesson(self) -> Lesson {
   if @is_passed() and @lesson.next() is some(next) { next } else { @lesson }
 }
 
-pub fn Round.play(edit self, move: Move) -> Verdict {
+pub fn Round.play(edit self, edit record: Record, move: Move) -> Verdict {
   proved require not @attempt.is_solved()
 
   claim @attempt.follows(old @attempt, move)
   claim (result is not :wrong(_)) == (old @attempt).calls_for(move)
 
+  step = @attempt.problem.tasks[@attempt.tasks_done].step
   verdict = @attempt.play(move)
   match verdict {
-    :wrong(_) => (@needed_help, @is_digit_missed) = (true, true)
-    :step_done | :solved => @is_digit_missed = false
+    :wrong(_) => @count_digit(edit record, step, :miss)
+    :step_done | :solved => @count_digit(edit record, step, :clean)
     :step_goes_on => {}
   }
 
   verdict
 }
 
-pub fn Round.take_hint(edit self) -> Move? {
+pub fn Round.take_hint(edit self, edit record: Record) -> Move? {
   claim @attempt == old @attempt and result == @attempt.hint()
 
-  move = try @attempt.hint()
-  (@needed_help, @is_digit_missed) = (true, true)
-  move
+  step = (try @attempt.task()).step
+  @count_digit(edit record, step, :miss)
+  @attempt.hint()
+}
+
+// Each digit counts once toward its skill: as a miss at its first wrong move or hint, or as clean
+// when it's finished with neither.
+fn Round.count_digit(edit self, edit record: Record, step: Step, outcome: Outcome) {
+  if not @is_digit_missed { record.count(Skill.for_step(step), outcome) }
+  match outcome {
+    :miss => (@needed_help, @is_digit_missed) = (true, true)
+    :clean => @is_digit_missed = false  // The digit is finished, so the next one may count.
+  }
 }
 
 // The record says which skill is drilled next, or is brought back.

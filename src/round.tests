@@ -1,7 +1,10 @@
 import ./helpers { plus, skill_of }
 
-fn Round.solve(edit self) {
-  while @attempt.hint() is some(move) { _ = @play(move) }
+// The digits count in a record that's thrown away, so that they don't change which skills wait.
+fn Round.solve(edit self, with_hint: Bool = false) {
+  var record = Record.new()
+  if with_hint { _ = @take_hint(edit record) }
+  while @attempt.hint() is some(move) { _ = @play(edit record, move) }
 }
 
 fn Round.columns(self) -> List<List<Term>> {
@@ -20,8 +23,7 @@ pub fn played(chosen: Lesson, hints: Int, seed: Int = 1, weak: Skill? = none) ->
   for position in 0..problem_count {
     expect not current.is_over(record_with(weak)) and not current.is_passed()
     if position > 0 { current.set_next_problem(edit rng, record_with(weak)) }
-    if position < hints { _ = current.take_hint() }
-    current.solve()
+    current.solve(with_hint: position < hints)
   }
 
   current
@@ -39,12 +41,12 @@ test "four problems without help lead to the next lesson, and three don't" {
 }
 
 test "a wrong move counts as help, but a hint after the answer doesn't" {
-  var rng = random.new(1), current = Round.new(:unit_beads)
-  _ = current.play(plus(5))
+  var rng = random.new(1), current = Round.new(:unit_beads), record = Record.new()
+  _ = current.play(edit record, plus(5))
   current.solve()
   current.set_next_problem(edit rng, Record.new())
   current.solve()
-  _ = current.take_hint()
+  _ = current.take_hint(edit record)
   expect current.marks() == [false, true]
 }
 

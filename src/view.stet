@@ -32,8 +32,8 @@ pub fn show(edit app: App, is_saved: Bool) {
     ui.overlay(:top_right, () => ui.label(" Your progress isn't saved ", style: alarm))
   }
 
-  // The timer is named after the count, so that each wrong move gets its full time.
-  if app.slip is not none and after_drawn("slip {app.wrong_moves}", slip_time) { app.take_back() }
+  // Each slip has a timer of its own, so that it gets its full time.
+  if app.slip is not none and after_drawn("slip {app.slip_id}", slip_time) { app.take_back() }
 }
 
 // Like `ui.after`, but counts from when this frame has been drawn. The view's clock stands still
