@@ -53,7 +53,7 @@ test "hints finish any problem, whatever the pupil has tried" (
   tries: List<Move>,
 ) {
   var rng = random.new(seed)
-  var work = Attempt.new(setter.make_up(edit rng, chosen, :harder))
+  var work = Attempt.new(setter.make_up_for_lesson(edit rng, chosen, :harder))
   for move in tries {
     if not work.is_solved() { _ = work.play(move) }
   }

@@ -42,7 +42,7 @@ pub table teaching(technique: Technique, direction: Direction) -> Lesson {
 }
 
 // Returns whether the step practices what this lesson is about.
-pub fn Lesson.drills(self, step: Step) -> Bool {
+pub fn Lesson.is_practiced_by(self, step: Step) -> Bool {
   @is_review or teaching(step.technique(), step.direction) == self
 }
 

@@ -43,7 +43,7 @@ pub type Round {
   // A problem that brings a skill back uses both that skill and its lesson's own technique.
   claim if @brought_back() is some(skill) {
     @attempt.problem.calls_for(skill)
-      and @attempt.problem.tasks.any(task => @attempt.problem.lesson.drills(task.step))
+      and @attempt.problem.tasks.any(task => @attempt.problem.lesson.is_practiced_by(task.step))
   }
   // Only the fourth problem of a lesson brings a skill back.
   claim if @brought_back() is not none { @earlier.size == 3 }
@@ -82,7 +82,7 @@ pub fn Round.drill(edit rng: Rng, record: Record) -> Round? {
   }
 
   first = try record.line().first()
-  attempt = Attempt.new(setter.make_up_for(edit rng, first))
+  attempt = Attempt.new(setter.make_up_for_drill(edit rng, first))
   Round { lesson: record.lesson, kind: :drill(first), attempt }
 }
 
@@ -175,8 +175,8 @@ pub fn Round.set_next_problem(edit self, edit rng: Rng, record: Record) {
   @earlier.push(Solved { terms: @attempt.problem.terms, is_clean: not @needed_help })
   loop {
     next = match kind {
-      :lesson(brought_back) => setter.make_up(edit rng, @lesson, level, brought_back)
-      :drill(skill) => setter.make_up_for(edit rng, skill)
+      :lesson(brought_back) => setter.make_up_for_lesson(edit rng, @lesson, level, brought_back)
+      :drill(skill) => setter.make_up_for_drill(edit rng, skill)
     }
 
     if @earlier.all(solved => solved.terms != next.terms) {

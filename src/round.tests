@@ -31,7 +31,7 @@ pub fn played(chosen: Lesson, hints: Int, seed: Int = 1, weak: Skill? = none) ->
 
 test "each lesson opens with an example of its own technique" {
   chosen = each(Lesson.all)
-  expect Round.new(chosen).attempt.problem.tasks.any(task => chosen.drills(task.step))
+  expect Round.new(chosen).attempt.problem.tasks.any(task => chosen.is_practiced_by(task.step))
 }
 
 test "four problems without help lead to the next lesson, and three don't" {

@@ -10,37 +10,46 @@ import ./step { Step }
 pub type Level = easier | harder
 
 // How much likelier a step is to be picked if it practices the lesson's own technique.
-const drill_weight = 5.0
+const own_technique_weight = 5.0
 
 // The same for a skill that the problem still lacks. The beads seldom call for some skills, such as
 // lesson 7's +1, and letting those chances go by would make the search long enough to notice.
 const lacking_weight = 100.0
 
-// Returns a problem that uses the lesson's own technique at least once, and any wanted skill too.
-// An easier problem may have no room for both.
-pub fn make_up(edit rng: Rng, lesson: Lesson, level: Level, wanted: Skill? = none) -> Problem {
-  require if wanted is some(skill) { level is :harder and skill.is_allowed_in(lesson) }
-  claim result.lesson == lesson and result.tasks.any(task => lesson.drills(task.step))
-  claim if wanted is some(skill) { result.calls_for(skill) }
+// Returns a problem that uses the lesson's own technique at least once, and any skill that it's to
+// bring back too. An easier problem may have no room for both.
+pub fn make_up_for_lesson(
+  edit rng: Rng,
+  lesson: Lesson,
+  level: Level,
+  brought_back: Skill? = none,
+) -> Problem {
+  require if brought_back is some(skill) { level is :harder and skill.is_allowed_in(lesson) }
+  claim result.lesson == lesson and result.tasks.any(task => lesson.is_practiced_by(task.step))
+  claim if brought_back is some(skill) { result.calls_for(skill) }
 
-  loop {
-    terms = propose(edit rng, lesson, level, wanted) else continue
-    problem = Problem.of(lesson, terms) else continue
-    if wanted is some(skill) and not problem.calls_for(skill) { continue }
-    if problem.tasks.any(task => lesson.drills(task.step)) and not is_dull(terms) { return problem }
-  }
+  search(lesson, brought_back, () => propose(edit rng, lesson, level, brought_back))
 }
 
 // Returns a problem of the skill's lesson that uses the skill. It may be of either level, since
 // some skills don't come up in easier problems. Lesson 7's +1 takes two rods, as in 49 + 1.
-pub fn make_up_for(edit rng: Rng, skill: Skill) -> Problem {
+pub fn make_up_for_drill(edit rng: Rng, skill: Skill) -> Problem {
   claim result.lesson == skill.lesson and result.calls_for(skill)
 
-  loop {
+  search(skill.lesson, skill, () => {
     level: Level = if rng.chance(0.5) { :easier } else { :harder }
-    terms = propose(edit rng, skill.lesson, level) else continue
-    problem = Problem.of(skill.lesson, terms) else continue
-    if problem.calls_for(skill) and not is_dull(terms) { return problem }
+    propose(edit rng, skill.lesson, level)
+  })
+}
+
+// Returns the first proposal that suits the lesson, practices it and uses any wanted skill.
+fn search(lesson: Lesson, wanted: Skill?, next_proposal: fn() -> List<Term>?) -> Problem {
+  loop {
+    terms = next_proposal() else continue
+    problem = Problem.of(lesson, terms) else continue
+    if wanted is some(skill) and not problem.calls_for(skill) { continue }
+    is_practiced = problem.tasks.any(task => lesson.is_practiced_by(task.step))
+    if is_practiced and not is_dull(terms) { return problem }
   }
 }
 
@@ -87,7 +96,7 @@ fn pick_step(
 
   weights = steps.map(step => {
     if lacking == Skill.for_step(step) { return lacking_weight }
-    if lesson.drills(step) { drill_weight } else { 1.0 }
+    if lesson.is_practiced_by(step) { own_technique_weight } else { 1.0 }
   })
 
   steps[try rng.weighted(weights)]
