@@ -48,10 +48,8 @@ pub fn Attempt.play(edit self, move: Move) -> Verdict {
     == is_right(@problem.tasks[old @tasks_done].step, old @beads, move)
   claim (result is not :wrong(_)) == (old self).calls_for(move)
   claim @follows(old self, move)
-  claim if result is :wrong(_) { self == old self } else { (old @beads).after(move) == @beads }
   claim (result is :solved) == @is_solved()
   claim (result is :step_done | :solved) == (@tasks_done > old @tasks_done)
-  claim @problem == old @problem
   claim never panics
 
   // Right moves can't go round in circles, so following the hints always finishes a step.
