@@ -66,8 +66,8 @@ pub fn App.begin(edit self, lesson: Lesson) {
   claim @round.lesson == lesson and @round.attempt.is_untouched() and @slip is none
   claim @record.lesson == lesson and not @round.is_drill()
 
-  @record.begin(lesson)
   @start(Round.new(lesson))
+  @record.begin(lesson)
 }
 
 // Returns false if there's nothing to drill.
@@ -87,6 +87,7 @@ pub fn App.begin_drill(edit self) -> Bool {
 
 fn App.start(edit self, take fresh: Round) {
   require fresh.brought_back() is none
+  require if fresh.is_drill() { fresh.lesson == @record.lesson }
 
   @round = fresh
   @selected = 0
@@ -179,6 +180,9 @@ pub fn App.go_on(edit self) {
   } else {
     @round.lesson == (old @round).lesson
   }
+
+  // A drill has the pupil's lesson too, so the claim above needs this one.
+  claim if @round.is_drill() { (old @round).is_drill() }
 
   // A lesson's fourth problem brings a skill back whenever there's one to bring.
   claim if not (old @round).is_drill()

@@ -157,12 +157,13 @@ fn Round.count_digit(edit self, edit record: Record, step: Step, outcome: Outcom
 pub fn Round.set_next_problem(edit self, edit rng: Rng, record: Record) {
   require @attempt.is_solved() and not @is_over(record)
   claim @lesson == old @lesson and @attempt.is_untouched()
-  claim @kind
-    == if (old self).is_drill() {
-      :drill(record.line()[0])
-    } else {
-      :lesson(if (old self).marks().size == 3 { record.skill_to_bring_back(@lesson) } else { none })
-    }
+  claim if (old self).is_drill() {
+    @kind == :drill(record.line()[0])
+  } else if (old self).marks().size == 3 {
+    @kind == :lesson(record.skill_to_bring_back(@lesson))
+  } else {
+    @kind == :lesson(none)
+  }
 
   position = @earlier.size + 1
   level: Level = if position < first_harder { :easier } else { :harder }
