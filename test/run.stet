@@ -40,6 +40,12 @@ fn Sitting.press(edit self, keys: Str, expected: Str) {
   @wait_for(expected)
 }
 
+// Starts the program, and kills it once it has shown `text`.
+fn glance_at(command: exec.Command, text: Str) {
+  sitting = Sitting.start(command, text)
+  _ = take sitting
+}
+
 fn main() {
   program = Env.get("PROGRAM") else panic("PROGRAM isn't set")
   work_a_sum("{program}")
@@ -55,14 +61,14 @@ fn work_a_sum(program: exec.Command) {
   sitting.press("\x1b[B\x1b[B\r34", "The ones rod has only 1 unit")
   sitting.press("1q", "The unit beads on the ones")
   sitting.press("5q", "That's it: 7.")
-  _ = Sitting.start(program, "is in use by another sitting")
+  glance_at(program, "is in use by another sitting")
   sitting.press("\x1b", "Large numbers")
   sitting.terminal.add("q".bytes)
 
   // Read to the end, since it can't end while the terminal's buffer is full.
   while tasks.limit_waits(10s, () => sitting.terminal.next()) is not none {}
   if not exec.wait_for_end(sitting.child) is :exited(0) { panic("it didn't end cleanly") }
-  _ = Sitting.start(program, "Lesson 3")
+  glance_at(program, "Lesson 3")
 }
 
 // A save that failed gets its last try, even with no terminal left to put back.
