@@ -4,10 +4,30 @@ import ./abacus { Direction, Move }
 import ./coach
 import ./helpers { keys_for, showing }
 import ./lesson { Lesson }
-import ./pupil { Pupil, down, escape, left, right }
+import ./pupil { Pupil, down, escape, home, left, right }
 import ./screen { green, red }
 import ./textbook { Slide }
 import ./round
+
+test "README.md's first sum goes as it says, for a new pupil or one who has practiced" {
+  var pupil = Pupil()
+  has_practiced = each(false, true)
+  if has_practiced { pupil.picks(9) }
+  expect pupil.types(escape).contains("3  Adding with five")
+
+  opened = pupil.sees(after: (if has_practiced { home } else { "" }) + down + down + "\r")
+  expect opened.numbers() == [3, 4] and opened.beads() == 0
+  expect opened.words().starts_with("Add 3 on the ones rod.")
+  for (key, beads, words) in [
+    ("3", 3, "Add 4 on the ones rod."),
+    ("5", 8, "Good. Now the rest of it."),
+    ("q", 7, "That's it: 7."),
+    ("\r", 0, " on the ones rod."),
+  ] {
+    seen = pupil.sees(after: key)
+    expect seen.beads() == beads and seen.words().contains(words)
+  }
+}
 
 test "a pupil who knows the textbook passes any lesson from the screen alone" {
   number = each(1..=12)
